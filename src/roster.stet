@@ -1,0 +1,77 @@
+// The linked records that the learning software holds.
+
+// A table's records link only to tables above it here.
+pub table Table | noun: Str {
+  schools       | "school"
+  classes       | "class"
+  pupils        | "pupil"
+  enrollments   | "enrollment"
+}
+
+// The tables that a record links to, in the order of their columns.
+pub fn Table.parents(self) -> List<Table> {
+  match self {
+    :schools => []
+    :classes | :pupils => [:schools]
+    :enrollments => [:classes, :pupils]
+  }
+}
+
+pub fn Table.detail_columns(self) -> List<Text> {
+  match self {
+    :schools | :classes => ["name"]
+    :pupils => ["given_name", "family_name", "grade"]
+    :enrollments => []
+  }
+}
+
+// The id comes first, then the links, and then the details.
+pub fn Table.columns(self) -> List<Text> {
+  var columns: List<Text> = ["id"]
+  for parent in @parents() { columns.push("{parent.noun}_id") }
+  columns + @detail_columns()
+}
+
+pub fn Table.file_name(self) -> Text { "{@name}.csv" }
+
+// Names one record. Two tables may use the same id.
+pub data Key { table: Table, id: Text }
+
+pub fn Key.label(self) -> Text { "{@table.noun} {@id}" }
+
+pub data Record { links: List<Key>, details: List<Text> }
+
+// Returns a cell for each of the table's columns.
+pub fn cells(key: Key, record: Record) -> List<Text> {
+  var row: List<Text> = [key.id]
+  for link in record.links { row.push(link.id) }
+  row + record.details
+}
+
+pub fn links_upward(key: Key, record: Record) -> Bool {
+  record.links.all(link => Int(link.table) < Int(key.table))
+}
+
+pub type Roster { pub readonly records: Map<Key, Record> = Map() }
+  // Everything that a record links to is here too.
+  claim every _, record in @records {
+    every link in record.links { @records.has(link) }
+  }
+  claim every key, record in @records { links_upward(key, record) }
+
+pub fn Roster.empty() -> Roster {
+  claim result.records.is_empty()
+
+  Roster {}
+}
+
+pub fn Roster.put(edit self, key: Key, record: Record) {
+  proved require links_upward(key, record)
+  proved require every link in record.links { @records.has(link) }
+  claim @records.get(key) == record
+  claim every other: Key {
+    other == key or @records.get(other) == (old @records).get(other)
+  }
+
+  @records[key] = record
+}
