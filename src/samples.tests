@@ -1,0 +1,27 @@
+// Small rosters for the tests of several modules.
+import ./roster { Key, Record, Roster, Table }
+
+// Reads rows such as "classes C1,S1,Art", with parents first.
+pub fn roster_of(rows: [Str]) -> Roster {
+  var built = Roster.empty()
+  for row in rows {
+    (name, some(line)) = row.cut(' ') else panic("a row starts with its table")
+    table = Table.from_name(name) else panic("there's no such table")
+    cells = line.split(',').map(cell => "{cell}")
+    var links = List<Key>()
+    for at, parent in table.parents() { links.push(Key { table: parent, id: cells[at + 1] }) }
+
+    built.put(Key { table, id: cells[0] }, Record { links, details: cells[links.size + 1..] })
+  }
+
+  built
+}
+
+pub fn one_school() -> Roster {
+  roster_of([
+    "schools S1,Oak",
+    "classes C1,S1,Art",
+    "pupils P1,S1,Ann,Lee,3",
+    "enrollments E1,C1,P1",
+  ])
+}
