@@ -1,0 +1,56 @@
+fn lines_of(bytes: [u8]) -> List<Text> {
+  var seen = List<Text>()
+  each_line(bytes, ["id", "name"], (number, line) => seen.push(match line {
+    :cells(cells) => "{number}: {cells.join("|")}"
+    :unreadable(reason) => "{number}: {reason}"
+  }))
+
+  seen
+}
+
+test "columns are found by name, and others are left out" {
+  expect lines_of("\u{feff}Name,note, ID\r\n\"Lee, Ann\",x, 1 \r\n\r\nBo,,2\r\n")
+    == ["2: 1|Lee, Ann", "4: 2|Bo"]
+}
+
+test "a damaged line costs only itself" {
+  expect lines_of("id,name\n1,\"Ann\n2,Bo\n3,Cy\"\n4\n5,Lee, Di\nid,name\n6,E\u{0}d\n7,Flo\n") == [
+    "2: a quote isn't closed",
+    "3: 2|Bo",
+    "4: an unquoted cell contains a quote",
+    "5: it has 1 cell, not 2",
+    "6: it has 3 cells, not 2",
+    "7: it repeats the header",
+    "8: it has a control character",
+    "9: 7|Flo",
+  ]
+}
+
+test "a line in another encoding is unreadable" {
+  expect lines_of(concat(["id,name\n1,Zo", [0xeb], "\n2,Zoë\n"]))
+    == ["2: the data isn't valid UTF-8", "3: 2|Zoë"]
+}
+
+expect lines_of("id,name\n").is_empty()
+expect lines_of("") fails Damage.empty
+expect lines_of("\n \n") fails Damage.empty
+expect lines_of("id,name\n1,Smi") fails Damage.unfinished_line
+expect lines_of("id\n1\n") fails Damage.missing_column("name")
+expect lines_of("id,name,Name\n") fails Damage.repeated_column("name")
+expect lines_of("id,\"name\n") fails Damage.unreadable_header(_)
+
+table Piece | text: Str {
+  word      | "a"
+  comma     | ","
+  quote     | "\""
+  space     | " "
+  cr        | "\r"
+  lf        | "\n"
+  mark      | "\u{feff}"
+}
+
+test "every line that isn't blank is passed on once" (pieces: List<Piece>) {
+  body = pieces.map(piece => piece.text).join("") + "\n"
+  expect lines_of("id,name\n{body}").size
+    == body.split('\n').list().count(line => not line.trim().is_empty())
+}
