@@ -48,6 +48,15 @@ pub fn cells(key: Key, record: Record) -> List<Text> {
   row + record.details
 }
 
+// Reads a row that has a cell for each of the table's columns.
+pub fn record_of(table: Table, row: [Text]) -> Record {
+  claim every link in result.links { Int(link.table) < Int(table) }
+
+  var links = List<Key>()
+  for at, parent in table.parents() { links.push(Key { table: parent, id: row[at + 1] }) }
+  Record { links, details: row[links.size + 1..] }
+}
+
 pub fn links_upward(key: Key, record: Record) -> Bool {
   record.links.all(link => Int(link.table) < Int(key.table))
 }

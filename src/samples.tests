@@ -1,4 +1,5 @@
-// Small rosters for the tests of several modules.
+// Small rosters and exports for the tests of several modules.
+import ./export { Export }
 import ./roster { Key, Record, Roster, Table }
 
 // Reads rows such as "classes C1,S1,Art", with parents first.
@@ -24,4 +25,20 @@ pub fn one_school() -> Roster {
     "pupils P1,S1,Ann,Lee,3",
     "enrollments E1,C1,P1",
   ])
+}
+
+// Returns a table's file, from those of `rows` that belong to it.
+pub fn file_of(table: Table, rows: [Str]) -> Text {
+  var text = "{table.columns().join(",")}\n"
+  for row in rows {
+    if row.strip_prefix("{table.name} ") is some(line) { text.add("{line}\n") }
+  }
+
+  text
+}
+
+pub fn export_of(rows: [Str]) -> Export {
+  var built = Export.empty()
+  for table in Table.all { built.add_table(table, file_of(table, rows)) }
+  built
 }
