@@ -1,4 +1,5 @@
 // The linked records that the learning software holds.
+import bytes { Bytes }
 
 // A table's records link only to tables above it here.
 pub table Table | noun: Str {
@@ -67,6 +68,8 @@ pub type Roster { pub readonly records: Map<Key, Record> = Map() }
     every link in record.links { @records.has(link) }
   }
   claim every key, record in @records { links_upward(key, record) }
+
+pub Roster is Bytes
 
 pub fn Roster.empty() -> Roster {
   claim result.records.is_empty()

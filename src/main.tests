@@ -1,0 +1,76 @@
+// These tests run the real main on a simulated machine.
+import server/scenarios { CommandResult, read_file, remove_file, run_command, write_file }
+import ./samples { file_of }
+
+const oak: List<Str> = [
+  "schools S1,Oak",
+  "classes C1,S1,Art",
+  "pupils P1,S1,Ann,Lee,3",
+  "pupils P2,S1,Bo,Ito,4",
+  "enrollments E1,C1,P1",
+  "enrollments E2,C1,P2",
+]
+
+fn write_export(rows: [Str], folder: Str = "in") {
+  for table in Table.all {
+    write_file("{folder}/{table.file_name()}", file_of(table, rows))
+  }
+}
+
+fn night(rows: [Str], options: Str = "") -> CommandResult {
+  write_export(rows)
+  run_command("in data {options}")
+}
+
+// Runs `scene` on a machine that has accepted `rows` as its first batch.
+fn after_night(rows: [Str], scene: fn()) {
+  scenarios.run(main, autostart: false, () => {
+    expect night(rows).exit_code == 0
+    scene()
+  })
+}
+
+fn stopped(exit_code: Int, message: Str) -> CommandResult {
+  CommandResult { exit_code, stderr: "roster: {message}\n" }
+}
+
+test "each night with changes gets the next batch" with scenarios {
+  after_night(oak, () => {
+    expect read_file("data/changes/000001/01-add-schools.csv") == "id,name\nS1,Oak\n"
+    expect night(oak) == CommandResult { stdout: "no changes\n" }
+    expect night(oak + ["classes C2,S1,Music"])
+      == CommandResult { stdout: "changes/000002: 1 to add, 0 to change, 0 to withdraw\n" }
+    expect read_file("data/changes/000002/01-add-classes.csv") == "id,school_id,name\nC2,S1,Music\n"
+  })
+}
+
+test "a table that's missing or cut mid-line stops the night" with scenarios {
+  after_night(oak, () => {
+    write_file("in/classes.csv", "id,school_id,name\nC1,S1,Ar")
+    expect run_command("in data") == stopped(
+      3,
+      "nothing was accepted: classes.csv: "
+        + "its last line has no line ending, so it seems to have been cut short",
+    )
+
+    remove_file("in/classes.csv")
+    expect run_command("in data") == stopped(3, "nothing was accepted: classes.csv: it's missing")
+    expect run_command("nowhere data") == stopped(2, "nowhere: no such file or folder")
+    expect night(oak).stdout == "no changes\n"
+  })
+}
+
+test "an accepted set that's old, damaged or lost is refused" with scenarios {
+  after_night(oak, () => {
+    backup = scenarios.read_file_bytes("data/accepted.bin") else panic("it was saved")
+    expect night(oak + ["schools S2,Elm"]).exit_code == 0
+    write_file("data/accepted.bin", backup)
+    expect night(oak) == stopped(2, "data: changes/ has a batch that's newer than accepted.bin")
+
+    write_file("data/accepted.bin", backup[..backup.size - 1])
+    expect night(oak) == stopped(2, "data: accepted.bin is damaged")
+
+    remove_file("data/accepted.bin")
+    expect night(oak) == stopped(2, "data: it has changes/ or reports/, but no accepted.bin")
+  })
+}

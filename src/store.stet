@@ -1,0 +1,85 @@
+// The folder that's kept from one night to the next.
+//
+// A batch is written to .pending/, accepted by one save of accepted.bin, and then renamed into
+// changes/. A crash before that save leaves nothing accepted, and after it the next run finishes
+// the rename. So a reader of changes/ only ever sees whole batches that were accepted.
+import bytes { Bytes }
+import io
+import ./batch { File }
+import ./roster { Roster }
+
+// `batch` counts the batches so far, and `roster` is what they add up to.
+pub data Accepted { batch: Size, roster: Roster }
+
+Accepted is Bytes { is_saved = true }
+
+pub table StoreError | message: Str {
+  damaged            | "accepted.bin is damaged"
+  missing            | "it has changes/ or reports/, but no accepted.bin"
+  outdated           | "changes/ has a batch that's newer than accepted.bin"
+}
+
+// Other runs wait for as long as this is held.
+pub type Store { folder: Path, lock: io.Lock, pub readonly accepted: Accepted }
+
+pub fn batch_name(number: Int) -> Text { number.zero_pad(6) }
+
+// Creates the folder if it's new, and finishes what a crash interrupted.
+pub fn open(folder: Path) -> Store {
+  io.make_folders(folder)
+  lock = io.lock("{folder}/")
+  accepted = load(folder)
+
+  io.make_folders("{folder}/changes")
+  for name in io.list_names("{folder}/changes") {
+    if name.to_int() is some(number) and number > accepted.batch { fail StoreError.outdated }
+  }
+
+  publish(folder, accepted.batch)
+  Store { folder, lock, accepted }
+}
+
+// Accepts `roster`, and returns the name of the batch that holds `files`.
+pub fn Store.commit(self, take roster: Roster, files: [File]) -> Text {
+  number = @accepted.batch + 1
+  name = batch_name(number)
+  io.make_folders("{@folder}/.pending/{name}")
+  for file in files { io.save("{@folder}/.pending/{name}/{file.name}", file.text) }
+
+  save(@folder, Accepted { batch: number, roster })
+  publish(@folder, number)
+  name
+}
+
+fn load(folder: Path) -> Accepted {
+  saved = io.read("{folder}/accepted.bin") catch io.Error { reason: :missing, .. } {
+    return start_afresh(folder)
+  }
+
+  bytes.try_decode<Accepted>(saved) else fail StoreError.damaged
+}
+
+// Starting again after accepted.bin was lost would add every record a second time.
+fn start_afresh(folder: Path) -> Accepted {
+  if io.exists("{folder}/changes") or io.exists("{folder}/reports") { fail StoreError.missing }
+
+  accepted = Accepted { batch: 0, roster: Roster.empty() }
+  save(folder, accepted)
+  accepted
+}
+
+fn save(folder: Path, accepted: Accepted) {
+  io.save("{folder}/accepted.bin", bytes.encode(accepted))
+}
+
+// Moves the accepted batch into view if it's still pending, and drops any that wasn't accepted.
+fn publish(folder: Path, number: Int) {
+  name = batch_name(number)
+  if io.exists("{folder}/.pending/{name}") {
+    // The run that accepted this batch may have ended before its save was durable.
+    io.sync(folder)
+    io.rename_new("{folder}/.pending/{name}", "{folder}/changes/{name}")
+  }
+
+  io.remove_tree("{folder}/.pending")
+}
