@@ -1,0 +1,47 @@
+import ./samples { export_of, one_school }
+
+const school = "schools S1,Oak"
+const class = "classes C1,S1,Art"
+const pupil = "pupils P1,S1,Ann,Lee,3"
+const enrollment = "enrollments E1,C1,P1"
+
+fn problems_of(rows: [Str]) -> List<Text> {
+  export = export_of(rows)
+  find(one_school(), export, reconcile.next_roster(one_school(), export))
+    .map(problem => "{problem.school else "district"} {problem.id}: {problem.reason}")
+}
+
+expect problems_of([school, class, pupil, enrollment]).is_empty()
+expect problems_of([school]).is_empty()
+
+test "a row that has lost its school goes to the school that it had" {
+  expect problems_of([school, class, "pupils P1,,Ann,,3"]) == [
+    "S1 P1: held back: school_id is blank; family_name is blank",
+    "S1 E1: not in the export, but not withdrawn: pupil P1 is held back",
+  ]
+}
+
+test "both schools hear of a pupil who is listed in each" {
+  expect problems_of([school, "schools S2,Elm", class, pupil, "pupils P1,S2,Ann,Lee,3", enrollment])
+    == [
+      "S1 P1: held back: line 3 has the same id with different values",
+      "S2 P1: held back: line 2 has the same id with different values",
+      "S1 E1: held back: pupil P1 is held back",
+    ]
+}
+
+test "the district hears of what has no known school" {
+  expect problems_of([school, "classes C2,S9,Art", "pupils P1"]) == [
+    "district : this line can't be read: it has 1 cell, not 5",
+    "district C2: held back: school S9 isn't in the export",
+    "S1 P1: not in the export, but not withdrawn: "
+      + "pupils.csv has a line that can't be read, which is on the district's list",
+    "S1 C1: not in the export, but not withdrawn: a held record refers to it",
+    "S1 E1: not in the export, but not withdrawn: pupil P1 is held back",
+  ]
+}
+
+test "an enrollment in an unknown class goes to the pupil's school" {
+  expect problems_of([school, pupil, "enrollments E2,C9,P1"])
+    == ["S1 E2: held back: class C9 isn't in the export"]
+}
