@@ -26,6 +26,10 @@ pub type Export {
 
 pub fn Export.empty() -> Export { Export {} }
 
+pub fn Export.school_ids(self) -> List<Text> {
+  @listings.filter_map((key, _) => if key.table == :schools { key.id } else { none })
+}
+
 // Fails with a `sheet.Damage` if the file as a whole can't be used.
 pub fn Export.add_table(edit self, table: Table, bytes: [u8]) {
   columns = table.columns()

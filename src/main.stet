@@ -1,11 +1,14 @@
 // roster EXPORT DATA
 import cli
+import error
 import io
 import system
 import ./batch
 import ./changes { Action, Change }
 import ./export { Export }
+import ./problems
 import ./reconcile
+import ./reports
 import ./roster { Table }
 import ./sheet
 import ./store
@@ -13,13 +16,14 @@ import ./store
 // Compares a night's roster export with the last accepted one, and writes ordered change files.
 data Options {
   export: cli.File,  // the folder with schools.csv, classes.csv, pupils.csv and enrollments.csv
-  data: cli.File,    // the folder for the accepted set and the change files
+  data: cli.File,    // the folder for the accepted set, the change files and the reports
 }
 
 Options is cli.Cli { export as "EXPORT", data as "DATA" }
 
 table Exit   | code: u8 {
   accepted   | 0
+  held_back  | 1
   failed     | 2
   incomplete | 3
 }
@@ -58,6 +62,10 @@ fn run(options: Options) -> Exit {
   export = read_export(options.export.path())
   next = reconcile.next_roster(kept.accepted.roster, export)
   made = changes.between(kept.accepted.roster, next)
+  found = problems.find(kept.accepted.roster, export, next)
+
+  // The reports go first, so that nothing is accepted without them.
+  kept.save_reports(reports.problem_lists(export.school_ids(), found))
   if made.is_empty() {
     Console.print("no changes")
   } else {
@@ -65,7 +73,9 @@ fn run(options: Options) -> Exit {
     Console.print("changes/{name}: {summary(made)}")
   }
 
-  :accepted
+  if found.is_empty() { return :accepted }
+  Console.print("reports/: {found.size.with_noun("problem", "problems")}")
+  :held_back
 }
 
 fn report(exit: Exit, message: Str) -> u8 {
@@ -77,8 +87,10 @@ fn main() -> u8 {
   exit = run(options) catch e {
     return match e {
       Stop(stop) => report(stop.exit, stop.message)
-      store.StoreError(error) => report(:failed, "{options.data.text()}: {error.message}")
-      io.Error(error) => report(:failed, error.unquoted())
+      store.StoreError(reason) => report(:failed, "{options.data.text()}: {reason.message}")
+      io.Error(reason) => report(:failed, reason.unquoted())
+      error.Error(reason) =>
+        report(:failed, "the reports can't be saved: {reason.operator_message()}")
     }
   }
 

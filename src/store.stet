@@ -4,7 +4,9 @@
 // changes/. A crash before that save leaves nothing accepted, and after it the next run finishes
 // the rename. So a reader of changes/ only ever sees whole batches that were accepted.
 import bytes { Bytes }
+import file_trees
 import io
+import system
 import ./batch { File }
 import ./roster { Roster }
 
@@ -49,6 +51,20 @@ pub fn Store.commit(self, take roster: Roster, files: [File]) -> Text {
   save(@folder, Accepted { batch: number, roster })
   publish(@folder, number)
   name
+}
+
+// Replaces reports/ as a whole, so that no office is left with an earlier night's list.
+pub fn Store.save_reports(self, files: [File]) {
+  options = system.TreeOptions {
+    max_total_bytes: Size.largest(),
+    max_entries: Size.largest(),
+    mode: 0o666,
+    replace_target: true,
+  }
+
+  file_trees.save_tree_with("{@folder}/reports", options, (edit tree) => {
+    for file in files { tree.add_file(file.name, fill: add => add(file.text)) }
+  })
 }
 
 fn load(folder: Path) -> Accepted {

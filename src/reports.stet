@@ -1,0 +1,55 @@
+// Lays out the lists that people open in a spreadsheet.
+import codec
+import csv
+import sha256
+import ./batch { File }
+import ./problems { Problem }
+
+// Well inside the 255 bytes that a file's name may have.
+const longest_plain_name = 100
+
+// Returns a list for the district, and one for each of `schools`, even if it has no problems.
+pub fn problem_lists(schools: [Text], problems: [Problem]) -> List<File> {
+  var by_office = Map<Text?, List<Problem>>()
+  by_office[none] = []
+  for school in schools { by_office[school] = [] }
+  for problem in problems { by_office.get_or_insert(problem.school, []).push(problem) }
+
+  by_office.map((office, own) => File { name: list_name(office), text: problem_list(own) })
+}
+
+// An id is data, and may have a slash in it or be of any length.
+fn list_name(office: Text?) -> Text {
+  school = office else return "district.csv"
+  encoded = school.percent_encode()
+  if encoded.size <= longest_plain_name { return "school-{encoded}.csv" }
+  "school-{encoded.first_bytes(longest_plain_name)}-{codec.hex(sha256.sha256(school))}.csv"
+}
+
+fn problem_list(problems: [Problem]) -> Text {
+  var writer = new_sheet(["file", "line", "id", "details", "problem"])
+  for problem in problems {
+    line = problem.line.map(number => "{number}") else ""
+    writer.write_row([
+      problem.table.file_name(),
+      line,
+      problem.id,
+      describe(problem.details),
+      problem.reason,
+    ])
+  }
+
+  finish(edit writer)
+}
+
+fn describe(details: [Text]) -> Text { details.filter(detail => not detail.is_empty()).join(" ") }
+
+// A writer for people keeps a cell from running as a formula, and an id like 007 from changing.
+fn new_sheet(header: [Text]) -> csv.Writer {
+  var writer = csv.Writer.for_people(',', header.map(_ => csv.ColumnFormat.words))
+  writer.write_row(header)
+  writer
+}
+
+// Excel needs the byte-order mark to show accented names.
+fn finish(edit writer: csv.Writer) -> Text { "\u{feff}{writer.take_text()}" }
