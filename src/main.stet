@@ -2,6 +2,7 @@
 import cli
 import error
 import io
+import printf
 import system
 import ./batch
 import ./changes { Action, Change }
@@ -12,14 +13,18 @@ import ./reports
 import ./roster { Table }
 import ./sheet
 import ./store
+import ./vanished { Vanished }
 
 // Compares a night's roster export with the last accepted one, and writes ordered change files.
 data Options {
   export: cli.File,  // the folder with schools.csv, classes.csv, pupils.csv and enrollments.csv
-  data: cli.File,    // the folder for the accepted set, the change files and the reports
+  data: cli.File,  // the folder for the accepted set, the change files and the reports
+  allow_vanished: List<Text>,  // let this school drop out of the export, as when it closes
 }
 
-Options is cli.Cli { export as "EXPORT", data as "DATA" }
+Options is cli.Cli {
+  export as "EXPORT", data as "DATA", allow_vanished as "--allow-vanished SCHOOL"
+}
 
 table Exit   | code: u8 {
   accepted   | 0
@@ -51,6 +56,21 @@ fn read_export(folder: Path) -> Export {
   export
 }
 
+fn stop_for_vanished(schools: [Vanished]) -> Stop {
+  for gone in schools {
+    Console.print(
+      printf.replace_control_chars(
+        "school {gone.school} has no rows left in "
+          + "{gone.table.file_name()}: {gone.missing} missing"
+      )
+    )
+  }
+
+  message =
+    "nothing was accepted: a school has vanished. If that's intended, name it with --allow-vanished"
+  Stop { exit: :incomplete, message }
+}
+
 fn summary(made: [Change]) -> Text {
   Action.all
     .map(action => "{made.count(change => change.action == action)} to {action.name}")
@@ -60,6 +80,9 @@ fn summary(made: [Change]) -> Text {
 fn run(options: Options) -> Exit {
   kept = store.open(options.data.path())
   export = read_export(options.export.path())
+  gone = vanished.find(kept.accepted.roster, export, options.allow_vanished)
+  if not gone.is_empty() { fail stop_for_vanished(gone) }
+
   next = reconcile.next_roster(kept.accepted.roster, export)
   made = changes.between(kept.accepted.roster, next)
   found = problems.find(kept.accepted.roster, export, next)

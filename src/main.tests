@@ -93,3 +93,18 @@ test "each office gets its own problems, until they're mended" with scenarios {
     expect read_file("data/reports/school-S2.csv") == header
   })
 }
+
+test "a school that vanishes stops the night, unless that's allowed" with scenarios {
+  after_night(oak + ["schools S2,Elm", "pupils P3,S2,Cy,Fox,5"], () => {
+    cut = oak + ["schools S2,Elm", "classes C2,S1,Music"]
+    expect night(cut) == CommandResult {
+      exit_code: 3,
+      stdout: "school S2 has no rows left in pupils.csv: 1 missing\n",
+      stderr: "roster: nothing was accepted: a school has vanished. "
+        + "If that's intended, name it with --allow-vanished\n",
+    }
+
+    expect night(cut, "--allow-vanished S2").stdout
+      == "changes/000002: 1 to add, 0 to change, 1 to withdraw\n"
+  })
+}

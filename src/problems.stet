@@ -78,7 +78,7 @@ fn why_kept(accepted: Roster, export: Export, key: Key, record: Record) -> Text 
 }
 
 // Follows the record's links up to a school, or else the links that it had when it was accepted.
-fn office_for(accepted: Roster, export: Export, key: Key, record: Record) -> Text? {
+pub fn office_for(accepted: Roster, export: Export, key: Key, record: Record) -> Text? {
   if key.table == :schools { return key.id }
   office_above(accepted, export, record)
     else office_above(accepted, export, try accepted.records.get(key))

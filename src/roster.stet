@@ -87,3 +87,8 @@ pub fn Roster.put(edit self, key: Key, record: Record) {
 
   @records[key] = record
 }
+
+// The school that an accepted record counts toward. An enrollment's is that of its class.
+pub fn Roster.school_of(self, key: Key) -> Text {
+  if @records[key].links.first() is some(parent) { @school_of(parent) } else { key.id }
+}

@@ -1,0 +1,37 @@
+import ./samples { export_of, one_school }
+
+const school = "schools S1,Oak"
+const class = "classes C1,S1,Art"
+const pupil = "pupils P1,S1,Ann,Lee,3"
+const enrollment = "enrollments E1,C1,P1"
+
+fn gone_from(rows: [Str], allowed: [Text] = []) -> List<Table> {
+  find(one_school(), export_of(rows), allowed).map(gone => gone.table)
+}
+
+test "a school can vanish from any table" {
+  expect gone_from([school, class, pupil, enrollment]).is_empty()
+  expect gone_from([class, pupil, enrollment]) == [:schools]
+  expect gone_from([school, pupil, enrollment]) == [:classes]
+  expect gone_from([school, class, enrollment]) == [:pupils]
+  expect gone_from([school, class, pupil]) == [:enrollments]
+}
+
+test "only the school that's named may vanish" {
+  expect gone_from([], ["S1"]).is_empty()
+  expect gone_from([], ["S2"]).size == 4
+}
+
+test "a new term's classes, or pupils who have all moved, aren't a vanishing" {
+  expect gone_from([school, "classes C2,S1,Art", pupil, "enrollments E2,C2,P1"]).is_empty()
+  expect gone_from([school, "schools S2,Elm", class, "pupils P1,S2,Ann,Lee,3", enrollment])
+    .is_empty()
+}
+
+test "an unreadable line explains one missing row, and no more" {
+  expect gone_from(["schools S1", class, pupil, enrollment]).is_empty()
+
+  two_pupils = samples.roster_of([school, pupil, "pupils P2,S1,Bo,Ito,4"])
+  expect find(two_pupils, export_of([school, "pupils ???"]), [])
+    == [Vanished { school: "S1", table: :pupils, missing: 2 }]
+}
