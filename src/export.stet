@@ -21,6 +21,8 @@ pub type Export {
   pub readonly listings: Map<Key, Listing> = Map(),
   // A table is here only if it has such a line.
   pub readonly unreadable: Map<Table, List<Unreadable>> = Map(),
+  // By the table's position. Every line below the header counts, unless it's blank.
+  pub readonly row_counts: [Int; 4] = [0; 4],
 }
   claim every key, listing in @listings { roster.links_upward(key, listing.first.record) }
 
@@ -33,9 +35,12 @@ pub fn Export.school_ids(self) -> List<Text> {
 // Fails with a `sheet.Damage` if the file as a whole can't be used.
 pub fn Export.add_table(edit self, table: Table, bytes: [u8]) {
   columns = table.columns()
-  sheet.each_line(bytes, columns, (number, line) => match line {
-    :cells(cells) => @add_row(table, columns, number, cells)
-    :unreadable(reason) => @add_unreadable(table, number, reason)
+  sheet.each_line(bytes, columns, (number, line) => {
+    @row_counts[Int(table)] += 1
+    match line {
+      :cells(cells) => @add_row(table, columns, number, cells)
+      :unreadable(reason) => @add_unreadable(table, number, reason)
+    }
   })
 }
 

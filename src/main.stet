@@ -6,6 +6,7 @@ import printf
 import system
 import ./batch
 import ./changes { Action, Change }
+import ./counts
 import ./export { Export }
 import ./problems
 import ./reconcile
@@ -19,6 +20,7 @@ import ./vanished { Vanished }
 data Options {
   export: cli.File,  // the folder with schools.csv, classes.csv, pupils.csv and enrollments.csv
   data: cli.File,  // the folder for the accepted set, the change files and the reports
+  counts: cli.File?,  // the exporter's row counts, which the tables have to match
   allow_vanished: List<Text>,  // let this school drop out of the export, as when it closes
 }
 
@@ -56,6 +58,14 @@ fn read_export(folder: Path) -> Export {
   export
 }
 
+fn check_counts(file: cli.File, export: Export) {
+  bytes = io.read(file.path()) catch io.Error { reason: :missing, .. } {
+    fail incomplete(file.text(), "it's missing")
+  }
+
+  if counts.mismatch(bytes, export) is some(reason) { fail incomplete(file.text(), reason) }
+}
+
 fn stop_for_vanished(schools: [Vanished]) -> Stop {
   for gone in schools {
     Console.print(
@@ -80,6 +90,8 @@ fn summary(made: [Change]) -> Text {
 fn run(options: Options) -> Exit {
   kept = store.open(options.data.path())
   export = read_export(options.export.path())
+  if options.counts is some(file) { check_counts(file, export) }
+
   gone = vanished.find(kept.accepted.roster, export, options.allow_vanished)
   if not gone.is_empty() { fail stop_for_vanished(gone) }
 

@@ -108,3 +108,17 @@ test "a school that vanishes stops the night, unless that's allowed" with scenar
       == "changes/000002: 1 to add, 0 to change, 1 to withdraw\n"
   })
 }
+
+test "the exporter's counts show a table that was cut between lines" with scenarios {
+  after_night(oak, () => {
+    expect night(oak, "--counts n.csv") == stopped(3, "nothing was accepted: n.csv: it's missing")
+
+    write_file(
+      "n.csv",
+      "file,rows\nschools.csv,1\nclasses.csv,1\npupils.csv,2\nenrollments.csv,2\n",
+    )
+    expect night(oak[..5], "--counts n.csv")
+      == stopped(3, "nothing was accepted: n.csv: it says enrollments.csv has 2 rows, but it has 1")
+    expect night(oak, "--counts n.csv") == CommandResult { stdout: "no changes\n" }
+  })
+}
