@@ -1,0 +1,59 @@
+// How many of each school's records may be withdrawn in one night without confirmation.
+import ./sheet
+
+pub type Percent = Int where 0 <= it <= 100
+pub type Threshold = records(Size) | percent(Percent)
+
+// Whether `removals` is too many for a school that has `held` records.
+pub fn Threshold.is_exceeded(self, removals: Size, held: Size) -> Bool {
+  match self {
+    :records(most) => removals > most
+    :percent(percent) => removals * 100 > held * percent
+  }
+}
+
+pub fn Threshold.label(self) -> Text {
+  match self {
+    :records(most) => "{most}"
+    :percent(percent) => "{percent}%"
+  }
+}
+
+const other_schools = "*"
+
+pub data Thresholds { by_school: Map<Text, Threshold> = Map() }
+
+// Until somebody sets a threshold, every removal needs confirming.
+pub fn Thresholds.for_school(self, school: Text) -> Threshold {
+  @by_school.get(school) else @by_school.get(other_schools) else :records(0)
+}
+
+pub data Invalid { reason: Text }
+
+pub fn parse(bytes: [u8]) -> Thresholds {
+  var by_school = Map<Text, Threshold>()
+  if bytes.trim().is_empty() { return Thresholds {} }
+
+  // A person writes this file, and may leave off the last line ending.
+  sheet.each_line(concat([bytes, "\n"]), ["school_id", "threshold"], (number, line) => {
+    cells = match line {
+      :cells(cells) => cells
+      :unreadable(reason) => fail Invalid { reason: "line {number}: {reason}" }
+    }
+
+    threshold = parse_threshold(cells[1])
+      else fail Invalid { reason: "line {number}: expected a count like 25, or 0% to 100%" }
+    if by_school.put(cells[0], threshold) is not none {
+      fail Invalid { reason: "line {number}: that school already has a threshold" }
+    }
+  }) catch sheet.Damage(damage) {
+    fail Invalid { reason: damage.message() }
+  }
+
+  Thresholds { by_school }
+}
+
+fn parse_threshold(text: Str) -> Threshold? {
+  if text.strip_suffix("%") is some(digits) { return :percent(try Percent.of(try digits.to_u64())) }
+  :records(try Size.of(try text.to_u64()))
+}
