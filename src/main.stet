@@ -4,6 +4,7 @@ import error
 import io
 import printf
 import system
+import ./approval
 import ./batch
 import ./changes { Action, Change }
 import ./counts
@@ -14,6 +15,7 @@ import ./reports
 import ./roster { Table }
 import ./sheet
 import ./store
+import ./thresholds { Thresholds }
 import ./vanished { Vanished }
 
 // Compares a night's roster export with the last accepted one, and writes ordered change files.
@@ -22,17 +24,22 @@ data Options {
   data: cli.File,  // the folder for the accepted set, the change files and the reports
   counts: cli.File?,  // the exporter's row counts, which the tables have to match
   allow_vanished: List<Text>,  // let this school drop out of the export, as when it closes
+  confirm: Text?,  // go ahead with the removals that an earlier run gave this code for
 }
 
 Options is cli.Cli {
-  export as "EXPORT", data as "DATA", allow_vanished as "--allow-vanished SCHOOL"
+  export as "EXPORT",
+  data as "DATA",
+  allow_vanished as "--allow-vanished SCHOOL",
+  confirm as "--confirm CODE"
 }
 
-table Exit   | code: u8 {
-  accepted   | 0
-  held_back  | 1
-  failed     | 2
-  incomplete | 3
+table Exit    | code: u8 {
+  accepted    | 0
+  held_back   | 1
+  failed      | 2
+  incomplete  | 3
+  unconfirmed | 4
 }
 
 // Ends a run early, with a message for its operator.
@@ -68,11 +75,8 @@ fn check_counts(file: cli.File, export: Export) {
 
 fn stop_for_vanished(schools: [Vanished]) -> Stop {
   for gone in schools {
-    Console.print(
-      printf.replace_control_chars(
-        "school {gone.school} has no rows left in "
-          + "{gone.table.file_name()}: {gone.missing} missing"
-      )
+    print(
+      "school {gone.school} has no rows left in {gone.table.file_name()}: {gone.missing} missing"
     )
   }
 
@@ -87,31 +91,65 @@ fn summary(made: [Change]) -> Text {
     .join(", ")
 }
 
+fn read_thresholds(folder: Path) -> Thresholds {
+  bytes = io.read("{folder}/thresholds.csv") catch io.Error { reason: :missing, .. } {
+    return Thresholds {}
+  }
+
+  thresholds.parse(bytes) catch thresholds.Invalid(invalid) {
+    fail Stop { exit: :failed, message: "thresholds.csv: {invalid.reason}" }
+  }
+}
+
+fn stop_for_confirmation(request: approval.Request) -> Stop {
+  for excess in request.excesses {
+    print(
+      "school {excess.school} would lose {excess.removals} of its {excess.held} records, "
+        + "and its threshold is {excess.threshold.label()}"
+    )
+  }
+
+  message = "nothing was accepted: check reports/{reports.withdrawals_name}, "
+    + "and then run again with --confirm {request.code}"
+  Stop { exit: :unconfirmed, message }
+}
+
 fn run(options: Options) -> Exit {
   kept = store.open(options.data.path())
+  accepted = kept.accepted.roster
+  limits = read_thresholds(options.data.path())
   export = read_export(options.export.path())
   if options.counts is some(file) { check_counts(file, export) }
 
-  gone = vanished.find(kept.accepted.roster, export, options.allow_vanished)
+  gone = vanished.find(accepted, export, options.allow_vanished)
   if not gone.is_empty() { fail stop_for_vanished(gone) }
 
-  next = reconcile.next_roster(kept.accepted.roster, export)
-  made = changes.between(kept.accepted.roster, next)
-  found = problems.find(kept.accepted.roster, export, next)
+  next = reconcile.next_roster(accepted, export)
+  made = changes.between(accepted, next)
+  found = problems.find(accepted, export, next)
+  lists = reports.problem_lists(export.school_ids(), found)
+
+  unconfirmed = approval.request(accepted, kept.accepted.batch, made, limits, options.confirm)
+  if unconfirmed is some(request) {
+    kept.save_reports(lists + [reports.withdrawal_list(accepted, made)])
+    fail stop_for_confirmation(request)
+  }
 
   // The reports go first, so that nothing is accepted without them.
-  kept.save_reports(reports.problem_lists(export.school_ids(), found))
+  kept.save_reports(lists)
   if made.is_empty() {
-    Console.print("no changes")
+    print("no changes")
   } else {
     name = kept.commit(next, batch.files(made))
-    Console.print("changes/{name}: {summary(made)}")
+    print("changes/{name}: {summary(made)}")
   }
 
   if found.is_empty() { return :accepted }
-  Console.print("reports/: {found.size.with_noun("problem", "problems")}")
+  print("reports/: {found.size.with_noun("problem", "problems")}")
   :held_back
 }
+
+fn print(line: Str) { Console.print(printf.replace_control_chars(line)) }
 
 fn report(exit: Exit, message: Str) -> u8 {
   io.report(exit.code, "roster: {system.unquoted_line(message)}")

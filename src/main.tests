@@ -1,4 +1,5 @@
 // These tests run the real main on a simulated machine.
+import csv
 import server/scenarios { CommandResult, read_file, remove_file, run_command, write_file }
 import ./samples { file_of }
 
@@ -22,9 +23,14 @@ fn night(rows: [Str], options: Str = "") -> CommandResult {
   run_command("in data {options}")
 }
 
+fn set_thresholds(rows: Str) {
+  write_file("data/thresholds.csv", "school_id,threshold\n{rows}\n")
+}
+
 // Runs `scene` on a machine that has accepted `rows` as its first batch.
 fn after_night(rows: [Str], scene: fn()) {
   scenarios.run(main, autostart: false, () => {
+    set_thresholds("*,50%")
     expect night(rows).exit_code == 0
     scene()
   })
@@ -120,5 +126,54 @@ test "the exporter's counts show a table that was cut between lines" with scenar
     expect night(oak[..5], "--counts n.csv")
       == stopped(3, "nothing was accepted: n.csv: it says enrollments.csv has 2 rows, but it has 1")
     expect night(oak, "--counts n.csv") == CommandResult { stdout: "no changes\n" }
+  })
+}
+
+fn report_rows(name: Str) -> List<List<Text>> {
+  csv.rows(read_file("data/reports/{name}") else panic("it was written"), ',')[1..]
+}
+
+fn code_in(result: CommandResult) -> Text { result.stderr.words().last() else panic("it's shown") }
+
+test "removals above the threshold wait, with all else, until they're confirmed" with scenarios {
+  after_night(oak, () => {
+    set_thresholds("S1,1")
+    without_bo = oak.filter(row => not row.contains("P2")) + ["classes C2,S1,Music"]
+    asked = night(without_bo)
+    expect asked == CommandResult {
+      exit_code: 4,
+      stdout: "school S1 would lose 2 of its 6 records, and its threshold is 1\n",
+      stderr: "roster: nothing was accepted: check reports/withdrawals-to-confirm.csv, "
+        + "and then run again with --confirm {code_in(asked)}\n",
+    }
+
+    // A spreadsheet could take E2 for a number, so it's marked as text.
+    expect report_rows("withdrawals-to-confirm.csv") == [
+      ["S1", "enrollments.csv", "'E2", "class C1 pupil P2"],
+      ["S1", "pupils.csv", "P2", "Bo Ito 4"],
+    ]
+
+    expect night(without_bo, "--confirm yes") == asked
+    expect night(without_bo, "--confirm {code_in(asked)}")
+      == CommandResult { stdout: "changes/000002: 1 to add, 0 to change, 2 to withdraw\n" }
+    expect read_file("data/reports/withdrawals-to-confirm.csv") is none
+  })
+}
+
+test "allowing a school to vanish doesn't confirm its removals" with scenarios {
+  after_night(oak, () => {
+    asked = night([], "--allow-vanished S1")
+    expect asked.exit_code == 4
+    expect night([], "--confirm {code_in(asked)}").exit_code == 3
+    expect night([], "--allow-vanished S1 --confirm {code_in(asked)}").stdout
+      == "changes/000002: 0 to add, 0 to change, 6 to withdraw\n"
+  })
+}
+
+test "thresholds that can't be read stop the night" with scenarios {
+  after_night(oak, () => {
+    set_thresholds("S1,lots")
+    expect night(oak)
+      == stopped(2, "thresholds.csv: line 2: expected a count like 25, or 0% to 100%")
   })
 }

@@ -3,7 +3,9 @@ import codec
 import csv
 import sha256
 import ./batch { File }
+import ./changes { Change }
 import ./problems { Problem }
+import ./roster { Roster }
 
 // Well inside the 255 bytes that a file's name may have.
 const longest_plain_name = 100
@@ -16,6 +18,25 @@ pub fn problem_lists(schools: [Text], problems: [Problem]) -> List<File> {
   for problem in problems { by_office.get_or_insert(problem.school, []).push(problem) }
 
   by_office.map((office, own) => File { name: list_name(office), text: problem_list(own) })
+}
+
+pub const withdrawals_name = "withdrawals-to-confirm.csv"
+
+pub fn withdrawal_list(accepted: Roster, changes: [Change]) -> File {
+  var writer = new_sheet(["school_id", "file", "id", "details"])
+  for change in changes {
+    if change.action != :withdraw { continue }
+    (key, record) = (change.key, change.record)
+    details = if key.table == :enrollments {
+      record.links.map(link => link.label())
+    } else {
+      record.details
+    }
+
+    writer.write_row([accepted.school_of(key), key.table.file_name(), key.id, describe(details)])
+  }
+
+  File { name: withdrawals_name, text: finish(edit writer) }
 }
 
 // An id is data, and may have a slash in it or be of any length.

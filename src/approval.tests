@@ -1,0 +1,35 @@
+import ./changes as diff
+import ./samples { roster_of }
+
+const rows: List<Str> = [
+  "schools S1,Oak",
+  "schools S2,Elm",
+  "classes C2,S2,Art",
+  "pupils P1,S1,Ann,Lee,3",
+  "pupils P2,S1,Bo,Ito,4",
+  "pupils P3,S1,Cy,Fox,5",
+  "enrollments E1,C2,P1",
+]
+
+// Asks to withdraw these ids, with a threshold of 1 for S1 and 49% for S2.
+fn asking(ids: [Str], batch: Int = 1, confirmation: Text? = none) -> Request? {
+  after = roster_of(rows.filter(row => not ids.any(id => row.contains(" {id},"))))
+  set = thresholds.parse("school_id,threshold\nS1,1\nS2,49%\n")
+  request(roster_of(rows), batch, diff.between(roster_of(rows), after), set, confirmation)
+}
+
+test "each school is held to its own threshold, and an enrollment counts toward its class's" {
+  expect asking(["P2", "E1"]) is none
+  expect asking(["P2", "P3", "E1"])?.excesses
+    == [Excess { school: "S1", removals: 2, held: 4, threshold: :records(1) }]
+  expect asking(["C2", "E1"])?.excesses
+    == [Excess { school: "S2", removals: 2, held: 3, threshold: :percent(49) }]
+}
+
+test "a code confirms only the withdrawals that it was shown with, and only once" {
+  code = asking(["P2", "P3"])?.code else panic("that's over the threshold")
+  expect asking(["P2", "P3"], confirmation: code) is none
+  expect asking(["P2", "P3", "E1"], confirmation: code) is not none
+  expect asking(["P2", "P3"], batch: 2, confirmation: code) is not none
+  expect asking(["P2", "P3"], confirmation: "") is not none
+}
