@@ -1,6 +1,7 @@
 // These tests run the real main on a simulated machine.
 import csv
 import server/scenarios { CommandResult, read_file, remove_file, run_command, write_file }
+import ./model
 import ./samples { file_of }
 
 const oak: List<Str> = [
@@ -175,5 +176,47 @@ test "thresholds that can't be read stop the night" with scenarios {
     set_thresholds("S1,lots")
     expect night(oak)
       == stopped(2, "thresholds.csv: line 2: expected a count like 25, or 0% to 100%")
+  })
+}
+
+// Loads every batch in order, as the learning software would.
+fn loaded() -> model.Records {
+  var records = model.Records()
+  paths = scenarios.main_host().edit_disk(disk => disk.files.keys())
+  for path in paths.filter(name => name.starts_with("data/changes/")).sorted() {
+    text = read_file(path) else panic("it was listed")
+    expect model.load(edit records, path.cut_last('/').1 else panic("it's in a folder"), text)
+  }
+
+  records
+}
+
+fn night_of(rows: [Text], options: Str = "") -> CommandResult {
+  night(rows.map(row => row[..]), options)
+}
+
+type Nights = List<List<model.Edit>> where it.size <= 3
+
+test "the change files lead to what a plain model expects" (nights: Nights) with scenarios {
+  set_time_limit(120s)
+  anyone = "--allow-vanished 0 --allow-vanished 1 --allow-vanished 2"
+  after_night(model.district.map(row => row[..]), () => {
+    set_thresholds("*,1")
+    var before = model.after_night(Map(), model.district)
+    for edits in nights {
+      rows = model.edited(edits)
+      after = model.after_night(before, rows)
+      var result = night_of(rows, anyone)
+      expect (result.exit_code == 4) == model.loses_more_than(1, before, after)
+      if result.exit_code == 4 {
+        expect loaded() == before
+        result = night_of(rows, "{anyone} --confirm {code_in(result)}")
+      }
+
+      expect loaded() == after
+      expect result.exit_code == if model.is_clean(rows, after) { 0 } else { 1 }
+      expect night_of(rows, anyone).stdout.starts_with("no changes\n")
+      before = after
+    }
   })
 }

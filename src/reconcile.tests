@@ -1,4 +1,6 @@
 import ./changes
+import ./model
+import ./roster
 import ./samples { export_of, one_school }
 
 const school = "schools S1,Oak"
@@ -43,4 +45,17 @@ test "a pupil isn't withdrawn while a row names them" {
 
 test "a held record keeps the parents that it had" {
   expect changes_for(["schools S2,Elm", "pupils P1,S2,,Lee,3"]) == ["add S2"]
+}
+
+test "agrees with a plain model" (nights: List<List<model.Edit>>) {
+  var accepted = Roster.empty(), expected = model.Records()
+  for rows in [model.district] + nights.map(model.edited) {
+    accepted = next_roster(accepted, export_of(rows.map(row => row[..])))
+    expected = model.after_night(expected, rows)
+    expect Map.of_pairs(
+      accepted.records.map(
+        (key, record) => ("{key.table.name} {key.id}", roster.cells(key, record).join(","))
+      )
+    ) == expected
+  }
 }
