@@ -220,3 +220,57 @@ test "the change files lead to what a plain model expects" (nights: Nights) with
     }
   })
 }
+
+const second_night: List<Text> = model.district[..8] + ["pupils 2,0,Cy,Fox,5", "enrollments 3,0,2"]
+const third_night: List<Text> = model.district + ["classes 2,0,Music"]
+
+fn records_of(rows: [Text]) -> model.Records { model.after_night(Map(), rows) }
+
+test "whatever fails, a batch is whole, and the next night builds on it" with scenarios {
+  set_time_limit(120s)
+  after_night(model.district.map(row => row[..]), () => {
+    write_export(second_night.map(row => row[..]))
+    result = simulate(() => run_command("in data"))
+    if result.exit_code == 0 {
+      scenarios.power_loss()
+      expect loaded() == records_of(second_night)
+    }
+
+    expect loaded() == records_of(model.district) or loaded() == records_of(second_night)
+    expect night_of(third_night).exit_code == 0
+    scenarios.power_loss()
+    expect loaded() == records_of(third_night)
+  })
+}
+
+test "whatever fails on the first night, it can be run again" with scenarios {
+  set_time_limit(120s)
+  scenarios.run(main, autostart: false, () => {
+    write_export(model.district.map(row => row[..]))
+    _ = simulate(() => run_command("in data"))
+    expect night_of(model.district).exit_code == 0
+    expect loaded() == records_of(model.district)
+  })
+}
+
+test "two runs at once act as if one ran after the other" with scenarios {
+  set_time_limit(120s)
+  after_night(model.district.map(row => row[..]), () => {
+    write_export(second_night.map(row => row[..]), "second")
+    write_export(third_night.map(row => row[..]), "third")
+    scenarios.check_concurrent("second data", "third data")
+  })
+}
+
+test "an export that's cut at any byte withdraws nothing unasked" with scenarios {
+  table = each(Table.all)
+  whole = file_of(table, oak)
+  after_night(oak, () => {
+    set_thresholds("")
+    for size in 0..whole.size {
+      write_file("in/{table.file_name()}", whole[..size])
+      result = run_command("in data")
+      expect result.exit_code is 3 | 4 or result.stdout.starts_with("no changes\nreports/")
+    }
+  })
+}

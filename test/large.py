@@ -1,0 +1,100 @@
+#!/usr/bin/env python3
+"""Runs the built program on a large district, and loads its batches with foreign keys enforced.
+
+The number of schools may be given as an argument. Each has 500 pupils and 3,000 enrollments.
+"""
+import csv
+import os
+import sqlite3
+import subprocess
+import sys
+from pathlib import Path
+
+SCHOOLS = int(sys.argv[1]) if len(sys.argv) > 1 else 100
+COLUMNS = {
+    "schools": ["id", "name"],
+    "classes": ["id", "school_id", "name"],
+    "pupils": ["id", "school_id", "given_name", "family_name", "grade"],
+    "enrollments": ["id", "class_id", "pupil_id"],
+}
+PARENTS = {"school_id": "schools", "class_id": "classes", "pupil_id": "pupils"}
+
+
+def district(year):
+    """Each year, a fifth of the pupils leave, and every class is new."""
+    tables = {table: [] for table in COLUMNS}
+    for s in range(SCHOOLS):
+        tables["schools"].append((f"S{s}", f"School {s}"))
+        tables["classes"] += [(f"C{year}-{s}-{c}", f"S{s}", f"Class {c}") for c in range(100)]
+        for p in range(year * 100, year * 100 + 500):
+            pupil = f"P{s}-{p}"
+            tables["pupils"].append((pupil, f"S{s}", "Zoë", f'Lee, "{p}"', str(5 + year - p // 100)))
+            tables["enrollments"] += [
+                (f"E{pupil}-{c}", f"C{year}-{s}-{(p + c) % 100}", pupil) for c in range(6)
+            ]
+    return tables
+
+
+def write_export(tables):
+    os.makedirs("export", exist_ok=True)
+    for table, rows in tables.items():
+        with open(f"export/{table}.csv", "w", newline="", encoding="utf-8") as file:
+            csv.writer(file).writerows([COLUMNS[table]] + rows)
+
+
+def run(expected_code, *options):
+    command = [os.environ["PROGRAM"], "export", "data", *options]
+    result = subprocess.run(command, capture_output=True, text=True)
+    assert result.returncode == expected_code, result
+    return result
+
+
+def new_database():
+    database = sqlite3.connect(":memory:")
+    database.execute("pragma foreign_keys = on")
+    for table, columns in COLUMNS.items():
+        rest = [f"{c} text references {PARENTS[c]}" if c in PARENTS else c for c in columns[1:]]
+        database.execute(f"create table {table} (id text primary key, {', '.join(rest)})")
+        for column in PARENTS.keys() & columns:
+            database.execute(f"create index {table}_{column} on {table} ({column})")
+    return database
+
+
+def load(database, batch, expected):
+    for path in sorted(Path("data/changes", batch).iterdir()):
+        _, action, table = path.stem.split("-")
+        with open(path, newline="", encoding="utf-8") as file:
+            rows = list(csv.DictReader(file))
+        columns = COLUMNS[table]
+        statement = {
+            "add": f"insert into {table} values ({', '.join(':' + c for c in columns)})",
+            "change": f"update {table} set {', '.join(f'{c} = :{c}' for c in columns[1:])} where id = :id",
+            "withdraw": f"delete from {table} where id = :id",
+        }[action]
+        assert database.executemany(statement, rows).rowcount == len(rows), path
+    for table, rows in expected.items():
+        assert set(database.execute(f"select * from {table}")) == set(rows), table
+
+
+database = new_database()
+first, second = district(0), district(1)
+
+write_export(first)
+run(0)
+load(database, "000001", first)
+assert run(0).stdout == "no changes\n"
+
+# The enrollments end halfway, between two lines.
+write_export({**first, "enrollments": first["enrollments"][: SCHOOLS // 2 * 3000]})
+assert len(run(3).stdout.splitlines()) == SCHOOLS - SCHOOLS // 2
+
+# Every school's row is broken, which holds back every row there is.
+write_export({**second, "schools": [(school, "") for school, _ in second["schools"]]})
+assert run(1).stdout.startswith("no changes\n")
+assert len(os.listdir("data/reports")) == SCHOOLS + 1
+
+write_export(second)
+code = run(4).stderr.split()[-1]
+assert os.listdir("data/changes") == ["000001"]
+run(0, "--confirm", code)
+load(database, "000002", second)
