@@ -4,7 +4,18 @@ import ./export { Export }
 import ./roster { Key, Roster }
 
 // A row is sound if it isn't broken, and the export has a sound row for all that it links to.
+pub spec fn sound(export: Export, key: Key) -> Bool {
+  decreases Int(key.table)
+
+  export.listings.get(key) is some(listing)
+    and listing.first.blanks.is_empty()
+    and listing.rivals.is_empty()
+    and every link in listing.first.record.links { sound(export, link) }
+}
+
 pub fn is_sound(export: Export, key: Key) -> Bool {
+  claim result == sound(export, key)
+
   listing = export.listings.get(key) else return false
   not listing.is_broken() and listing.first.record.links.all(link => is_sound(export, link))
 }
@@ -12,28 +23,81 @@ pub fn is_sound(export: Export, key: Key) -> Bool {
 // A record is in doubt if its row isn't sound. One without a row is in doubt if an unreadable line
 // may be its row, or if it depends on a record that's in doubt.
 pub fn is_in_doubt(accepted: Roster, export: Export, key: Key) -> Bool {
+  claim if export.listings.has(key) { result == not sound(export, key) }
+  claim if not export.listings.has(key)
+      and accepted.records.has(key)
+      and export.unreadable.has(key.table) {
+    result
+  }
+
   if export.listings.has(key) { return not is_sound(export, key) }
   record = accepted.records.get(key) else return false
   export.unreadable.has(key.table) or record.links.any(link => is_in_doubt(accepted, export, link))
 }
 
 pub fn next_roster(accepted: Roster, export: Export) -> Roster {
+  // Every sound row goes through.
+  claim every key: Key {
+    if sound(export, key) { result.records.get(key) == export.listings[key].first.record }
+  }
+
+  // A row that's broken, or depends on one that's broken or absent, changes nothing.
+  claim every key: Key {
+    if export.listings.has(key) and not sound(export, key) {
+      result.records.get(key) == accepted.records.get(key)
+    }
+  }
+
+  // Nothing is withdrawn that has a row, or whose table has a line that can't be read.
+  claim every key: Key {
+    if accepted.records.has(key) and not result.records.has(key) {
+      not export.listings.has(key) and not export.unreadable.has(key.table)
+    }
+  }
+
   var next = Roster.empty()
   for key, _ in export.listings {
+    invariant is_on_course(next, accepted, export)
+    invariant every done: Key {
+      if sound(export, done) and not _rest.has(done) { next.records.has(done) }
+    }
+
     if is_sound(export, key) { take_row(edit next, export, key) }
   }
 
   for key, _ in accepted.records {
+    invariant is_on_course(next, accepted, export)
+    invariant every done: Key {
+      if sound(export, done) { next.records.has(done) }
+    }
+
+    invariant every done: Key {
+      if accepted.records.has(done)
+          and not _rest.has(done)
+          and (export.listings.has(done) or export.unreadable.has(done.table)) {
+        next.records.has(done)
+      }
+    }
+
     if not next.records.has(key) and is_in_doubt(accepted, export, key) {
       keep(edit next, accepted, key)
     }
   }
 
   // A row that still names a record is a sign that the record was left out by mistake.
+  spec held = next
   for key, listing in export.listings {
+    invariant has_only_kept(held, next, accepted)
+
     if is_sound(export, key) { continue }
     for row in listing.rows() {
-      for link in row.record.links { keep(edit next, accepted, link) }
+      invariant has_only_kept(held, next, accepted)
+
+      for link in row.record.links {
+        invariant has_only_kept(held, next, accepted)
+
+        keep(edit next, accepted, link)
+      }
     }
   }
 
@@ -42,16 +106,61 @@ pub fn next_roster(accepted: Roster, export: Export) -> Roster {
 
 // Adds a sound row, after the rows that it links to.
 fn take_row(edit next: Roster, export: Export, key: Key) {
+  proved require sound(export, key)
+  claim next.records.has(key) and has_only_taken(old next, next, export)
+
   if next.records.has(key) { return }
   record = export.listings[key].first.record
-  for link in record.links { take_row(edit next, export, link) }
+  for at, link in record.links {
+    invariant has_only_taken(old next, next, export)
+    invariant every done in record.links[..at] { next.records.has(done) }
+
+    take_row(edit next, export, link)
+  }
+
   next.put(key, record)
 }
 
 // Carries over an accepted record that has no sound row, after the records that it links to.
 fn keep(edit next: Roster, accepted: Roster, key: Key) {
+  claim if accepted.records.has(key) { next.records.has(key) }
+  claim has_only_kept(old next, next, accepted)
+
   if next.records.has(key) { return }
   record = accepted.records.get(key) else return
-  for link in record.links { keep(edit next, accepted, link) }
+  for at, link in record.links {
+    invariant has_only_kept(old next, next, accepted)
+    invariant every done in record.links[..at] { next.records.has(done) }
+
+    keep(edit next, accepted, link)
+  }
+
   next.put(key, record)
+}
+
+spec fn has_only_taken(was: Roster, now: Roster, export: Export) -> Bool {
+  every key: Key {
+    now.records.get(key) == was.records.get(key)
+      or (sound(export, key) and now.records.get(key) == export.listings[key].first.record)
+  }
+}
+
+spec fn has_only_kept(was: Roster, now: Roster, accepted: Roster) -> Bool {
+  every key: Key {
+    now.records.get(key) == was.records.get(key)
+      or (not was.records.has(key) and now.records.get(key) == accepted.records.get(key))
+  }
+}
+
+// Each record so far is its sound row if it has one, and otherwise as it was accepted.
+spec fn is_on_course(next: Roster, accepted: Roster, export: Export) -> Bool {
+  every key: Key {
+    if next.records.get(key) is some(record) {
+      if sound(export, key) {
+        record == export.listings[key].first.record
+      } else {
+        accepted.records.get(key) == record
+      }
+    }
+  }
 }
