@@ -2,7 +2,7 @@
 import codec
 import sha256
 import ./changes { Change }
-import ./roster { Roster }
+import ./roster { Roster, home_school }
 import ./thresholds { Threshold, Thresholds }
 
 // A school that would lose `removals` of its `held` records.
@@ -10,6 +10,29 @@ pub data Excess { school: Text, removals: Size, held: Size, threshold: Threshold
 
 // What the operator is asked to confirm, and the code that confirms it.
 pub data Request { excesses: List<Excess>, code: Text }
+
+spec fn removed_from(school: Text, accepted: Roster, changes: [Change]) -> Int {
+  changes.count(
+    change => change.action == :withdraw and home_school(accepted, change.key) == school
+  )
+}
+
+spec fn held_by(school: Text, accepted: Roster) -> Int {
+  accepted.records.keys().count(key => home_school(accepted, key) == school)
+}
+
+spec fn loses_too_many(
+  school: Text,
+  accepted: Roster,
+  changes: [Change],
+  thresholds: Thresholds,
+) -> Bool {
+  removed = removed_from(school, accepted, changes)
+  match thresholds.for_school(school) {
+    :records(most) => removed > most
+    :percent(percent) => 100 * removed > percent * held_by(school, accepted)
+  }
+}
 
 // Returns none if the changes may be written. `batch` is the number of the last accepted batch.
 pub fn request(
@@ -19,6 +42,12 @@ pub fn request(
   thresholds: Thresholds,
   confirmation: Text?,
 ) -> Request? {
+  // Without the code, the changes go ahead just when no school loses more than its threshold.
+  claim if confirmation != code_for(batch, changes) {
+    (result is none)
+      == every school: Text { not loses_too_many(school, accepted, changes, thresholds) }
+  }
+
   over = excesses(accepted, changes, thresholds)
   if over.is_empty() { return none }
 
@@ -27,24 +56,54 @@ pub fn request(
 }
 
 fn excesses(accepted: Roster, changes: [Change], thresholds: Thresholds) -> List<Excess> {
-  var removals = Map<Text, Size>(), holdings = Map<Text, Size>()
-  for change in changes {
-    if change.action == :withdraw {
-      removals.get_or_insert(accepted.school_of(change.key), 0) += 1
-    }
+  claim every excess in result { loses_too_many(excess.school, accepted, changes, thresholds) }
+  claim if result.is_empty() {
+    every school: Text { not loses_too_many(school, accepted, changes, thresholds) }
   }
 
-  for key, _ in accepted.records { holdings.get_or_insert(accepted.school_of(key), 0) += 1 }
-
+  holdings = count_holdings(accepted)
   var over = List<Excess>()
-  for school, count in removals {
+  for school, removals in count_removals(accepted, changes) {
     (held, threshold) = (holdings[school], thresholds.for_school(school))
-    if threshold.is_exceeded(count, held) {
-      over.push(Excess { school, removals: count, held, threshold })
+    if threshold.is_exceeded(removals, held) {
+      over.push(Excess { school, removals, held, threshold })
     }
   }
 
   over.sorted_by(excess => excess.school[..])
+}
+
+fn count_removals(accepted: Roster, changes: [Change]) -> Map<Text, Size> {
+  claim every school: Text {
+    (result.get(school) else 0) == removed_from(school, accepted, changes)
+  }
+
+  var counts = Map<Text, Size>()
+  for at, change in changes {
+    invariant every school: Text {
+      (counts.get(school) else 0) == removed_from(school, accepted, changes[..at])
+    }
+
+    if change.action == :withdraw { counts.get_or_insert(accepted.school_of(change.key), 0) += 1 }
+  }
+
+  counts
+}
+
+fn count_holdings(accepted: Roster) -> Map<Text, Size> {
+  claim every school: Text { (result.get(school) else 0) == held_by(school, accepted) }
+
+  var counts = Map<Text, Size>()
+  for at in 0..accepted.records.size {
+    invariant every school: Text {
+      (counts.get(school) else 0)
+        == accepted.records.keys()[..at].count(key => home_school(accepted, key) == school)
+    }
+
+    counts.get_or_insert(accepted.school_of(accepted.records.key_at(at)), 0) += 1
+  }
+
+  counts
 }
 
 // A code stands for exactly these withdrawals after exactly this batch, so one that's left in a

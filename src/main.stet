@@ -18,6 +18,20 @@ import ./store
 import ./thresholds { Thresholds }
 import ./vanished { Vanished }
 
+// A batch is only written if no school has vanished and its removals need no more confirming. It's
+// made from the changes that were checked, and saved with the roster that they lead to.
+claim before store.Store.commit(kept, next, files) {
+  any changes.between(was, now) returned made {
+    identical(was, kept.accepted.roster)
+      and identical(now, next)
+      and last approval.request(accepted: was, changes: made) returned none
+      and batch.files(made) returned files
+  }
+}
+
+claim before store.Store.commit(_, _, _) { last vanished.find returned gone and gone.is_empty() }
+claim never uses files except [files.read, store.open, store.Store.commit, store.Store.save_reports]
+
 // Compares a night's roster export with the last accepted one, and writes ordered change files.
 data Options {
   export: cli.File,  // the folder with schools.csv, classes.csv, pupils.csv and enrollments.csv

@@ -89,6 +89,15 @@ pub fn Roster.put(edit self, key: Key, record: Record) {
 }
 
 // The school that an accepted record counts toward. An enrollment's is that of its class.
+pub spec fn home_school(roster: Roster, key: Key) -> Text {
+  decreases Int(key.table)
+
+  record = roster.records.get(key) else return key.id
+  if record.links.is_empty() { key.id } else { home_school(roster, record.links[0]) }
+}
+
 pub fn Roster.school_of(self, key: Key) -> Text {
+  claim result == home_school(self, key)
+
   if @records[key].links.first() is some(parent) { @school_of(parent) } else { key.id }
 }
