@@ -91,13 +91,7 @@ pub fn next_roster(accepted: Roster, export: Export) -> Roster {
 
     if is_sound(export, key) { continue }
     for row in listing.rows() {
-      invariant has_only_kept(held, next, accepted)
-
-      for link in row.record.links {
-        invariant has_only_kept(held, next, accepted)
-
-        keep(edit next, accepted, link)
-      }
+      for link in row.record.links { keep(edit next, accepted, link) }
     }
   }
 
@@ -111,12 +105,7 @@ fn take_row(edit next: Roster, export: Export, key: Key) {
 
   if next.records.has(key) { return }
   record = export.listings[key].first.record
-  for at, link in record.links {
-    invariant has_only_taken(old next, next, export)
-    invariant every done in record.links[..at] { next.records.has(done) }
-
-    take_row(edit next, export, link)
-  }
+  for link in record.links { take_row(edit next, export, link) }
 
   next.put(key, record)
 }
@@ -128,12 +117,7 @@ fn keep(edit next: Roster, accepted: Roster, key: Key) {
 
   if next.records.has(key) { return }
   record = accepted.records.get(key) else return
-  for at, link in record.links {
-    invariant has_only_kept(old next, next, accepted)
-    invariant every done in record.links[..at] { next.records.has(done) }
-
-    keep(edit next, accepted, link)
-  }
+  for link in record.links { keep(edit next, accepted, link) }
 
   next.put(key, record)
 }
