@@ -12,7 +12,7 @@ import ./export { Export }
 import ./problems
 import ./reconcile
 import ./reports
-import ./roster { Table }
+import ./roster { Key, Roster, Table }
 import ./sheet
 import ./store
 import ./thresholds { Thresholds }
@@ -115,6 +115,17 @@ fn read_thresholds(folder: Path) -> Thresholds {
   }
 }
 
+fn warn_of_unknown_schools(limits: Thresholds, accepted: Roster, export: Export) {
+  unknown = limits.unknown_schools(id => {
+    key = Key { table: :schools, id }
+    accepted.records.has(key) or export.listings.has(key)
+  })
+
+  for school in unknown {
+    Log.line("roster: thresholds.csv names an unknown school: {school}")
+  }
+}
+
 fn stop_for_confirmation(request: approval.Request) -> Stop {
   for excess in request.excesses {
     print(
@@ -135,6 +146,7 @@ fn run(options: Options) -> Exit {
   export = read_export(options.export.path())
   if options.counts is some(file) { check_counts(file, export) }
 
+  warn_of_unknown_schools(limits, accepted, export)
   gone = vanished.find(accepted, export, options.allow_vanished)
   if not gone.is_empty() { fail stop_for_vanished(gone) }
 

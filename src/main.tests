@@ -274,3 +274,13 @@ test "an export that's cut at any byte withdraws nothing unasked" with scenarios
     }
   })
 }
+
+test "a threshold for an unknown school gets a warning" with scenarios {
+  after_night(oak, () => {
+    set_thresholds("*,5\nS1,1\nS01,1")
+    expect night(oak) == CommandResult {
+      stdout: "no changes\n",
+      stderr: "roster: thresholds.csv names an unknown school: S01\n",
+    }
+  })
+}

@@ -28,6 +28,11 @@ pub fn Thresholds.for_school(self, school: Text) -> Threshold {
   @by_school.get(school) else @by_school.get(other_schools) else :records(0)
 }
 
+// A misspelled id would leave its school with the general threshold, which may be looser.
+pub fn Thresholds.unknown_schools(self, is_known: fn(Text) -> Bool) -> List<Text> {
+  @by_school.keys().filter(school => school != other_schools and not is_known(school))
+}
+
 pub data Invalid { reason: Text }
 
 pub fn parse(bytes: [u8]) -> Thresholds {
