@@ -22,3 +22,24 @@ SPEC.md is a short brief, so these were decided without the district.
 5. An export that was cut short, or from which a school has vanished, changes nothing.
 6. The change files, applied in order, give exactly the accepted set. No batch is lost, repeated or
    seen in part, even after a crash.
+
+## Other rules that a user would notice
+- Headers match in any case and order. Cells are trimmed, blank lines are skipped, and ids are
+  compared exactly.
+- A line is unreadable if it has a misplaced quote, the wrong number of cells, a blank id, a control
+  character other than a tab or bytes that aren't UTF-8, or if it repeats the header. It goes on the
+  district's list.
+- Rows that repeat each other exactly count as one record, though each counts for `--counts`.
+- A pupil may be enrolled in another school's class. An enrollment counts toward its class's school.
+- A move to another school is a change, and doesn't count as a removal.
+- A school hasn't vanished if the table's unreadable lines could be all the missing rows of such
+  schools. Those records are held instead.
+- A code that isn't needed is ignored, and so is `--allow-vanished` for a school that hasn't vanished.
+- A threshold for an unknown school gets a warning. Two for one school stop the run.
+- In a report's name, a school's id is percent-encoded. In its cells, a ' comes before anything that a
+  spreadsheet would run or convert. Change files have the values unaltered.
+- Batches may be removed from changes/ once they're loaded. The numbering carries on.
+- A run refuses a DATA folder whose accepted.bin is lost, can't be decoded or is older than a batch in
+  changes/. A second run on the same folder waits for the first.
+- A batch that was accepted just before a crash appears in changes/ when the next run starts.
+- Exports carry no date, so an old one is taken as tonight's, subject to the thresholds.

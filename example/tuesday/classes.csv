@@ -1,0 +1,3 @@
+id,school_id,name
+ART,OAK,Art
+BIO,ELM,Biology

@@ -1,0 +1,3 @@
+id,name
+OAK,Oak Primary
+ELM,Elm Middle
