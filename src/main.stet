@@ -18,18 +18,66 @@ import ./store
 import ./thresholds { Thresholds }
 import ./vanished { Vanished }
 
-// A batch is only written if no school has vanished and its removals need no more confirming. It's
-// made from the changes that were checked, and saved with the roster that they lead to.
-claim before store.Store.commit(kept, next, files) {
-  any changes.between(was, now) returned made {
-    identical(was, kept.accepted.roster)
-      and identical(now, next)
-      and last approval.request(accepted: was, changes: made) returned none
-      and batch.files(made) returned files
-  }
+// A run has one command line, one accepted set, one export and one set of thresholds, so the `last`
+// of each in the claims below is the only one. They come from the folders that the operator named.
+claim before store.open(folder) {
+  store.open never called
+    and last cli.read<Options> returned options
+    and folder == options.data.path()
 }
 
-claim before store.Store.commit(_, _, _) { last vanished.find returned gone and gone.is_empty() }
+claim before read_thresholds(folder) {
+  read_thresholds never called
+    and last cli.read<Options> returned options
+    and folder == options.data.path()
+}
+
+claim before read_export(folder) {
+  read_export never called
+    and last cli.read<Options> returned options
+    and folder == options.export.path()
+}
+
+// A run writes at most one batch. The roster that it saves is the one that tonight's export makes
+// of the accepted set, and its files hold the changes between the two.
+claim before store.Store.commit(kept, next, files) {
+  store.Store.commit never called
+    and (any store.open(_) returned opened { identical(opened.accepted, kept.accepted) })
+    and last read_export returned tonight
+    and last reconcile.next_roster(accepted, given) returned reconciled
+    and identical((accepted, given, reconciled), (kept.accepted.roster, tonight, next))
+    and last changes.between(was, now) returned made
+    and identical((was, now), (accepted, next))
+    and batch.files(made) returned files
+}
+
+// Those changes have passed the thresholds that were read, or else the operator gave their code.
+claim before store.Store.commit(kept, _, _) {
+  last cli.read<Options> returned options
+    and last read_thresholds returned limits
+    and last changes.between returned made
+    and last approval.request(accepted, number, checked, applied, code) returned none
+    and identical((accepted, number), (kept.accepted.roster, kept.accepted.batch))
+    and identical((checked, applied, code), (made, limits, options.confirm))
+}
+
+// Nothing is saved if a school that the operator didn't name has vanished from tonight's export, or
+// if the export doesn't match the counts that the operator gave.
+claim before store.Store.commit(kept, _, _) { is_export_whole(kept.accepted.roster) }
+claim before store.Store.save_reports(kept, _) { is_export_whole(kept.accepted.roster) }
+
+spec fn is_export_whole(accepted: Roster) -> Bool {
+  last cli.read<Options> returned options
+    and last read_export returned tonight
+    and last vanished.find(was, given, allowed) returned gone
+    and identical((was, given), (accepted, tonight))
+    and allowed == options.allow_vanished
+    and gone.is_empty()
+    and if options.counts is some(named) {
+      any check_counts(file, counted) returned _ { identical((file, counted), (named, tonight)) }
+    }
+}
+
 claim never uses files except [files.read, store.open, store.Store.commit, store.Store.save_reports]
 
 // Compares a night's roster export with the last accepted one, and writes ordered change files.
@@ -80,6 +128,14 @@ fn read_export(folder: Path) -> Export {
 }
 
 fn check_counts(file: cli.File, export: Export) {
+  claim if succeeds {
+    last io.read(path, _) returned contents
+      and path == file.path()
+      and last counts.mismatch(stated, counted) returned none
+      and stated == contents
+      and identical(counted, export)
+  }
+
   bytes = io.read(file.path()) catch io.Error { reason: :missing, .. } {
     fail incomplete(file.text(), "it's missing")
   }
@@ -106,6 +162,14 @@ fn summary(made: [Change]) -> Text {
 }
 
 fn read_thresholds(folder: Path) -> Thresholds {
+  // The thresholds are those in the file. Without a file, none are set.
+  claim if succeeds {
+    (io.read failed io.Error { reason: :missing, .. } and result.by_school.is_empty())
+      or any io.read(_, _) returned contents {
+        last thresholds.parse(contents) returned parsed and identical(parsed, result)
+      }
+  }
+
   bytes = io.read("{folder}/thresholds.csv") catch io.Error { reason: :missing, .. } {
     return Thresholds {}
   }
