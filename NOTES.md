@@ -25,7 +25,7 @@ SPEC.md is a short brief, so these were decided without the district.
 
 ## Other rules that a user would notice
 - Headers match in any case and order. Cells are trimmed, blank lines are skipped, and ids are
-  compared exactly.
+  compared exactly. A byte-order mark at the start of any line is dropped.
 - A line is unreadable if it has a misplaced quote, the wrong number of cells, a blank id, a control
   character other than a tab or bytes that aren't UTF-8, or if it repeats the header. It goes on the
   district's list.

@@ -25,15 +25,13 @@ pub type Line = cells(List<Text>) | unreadable(reason: Text)
 // Passes on each line below the header that isn't blank, with its number. Its cells are those of
 // `columns`, in that order and trimmed.
 pub fn each_line<E>(bytes: [u8], columns: [Text], handle: fn(Int, Line) fails E) {
-  var reader = csv.line_reader(',')
-  reader.max_row_bytes = bytes.size
-
   if bytes.is_empty() { fail Damage.empty }
   whole_lines = bytes.strip_suffix("\n") else fail Damage.unfinished_line
   var header: Header? = none, number = 0
-  for text in whole_lines.split('\n') {
+  for text in (whole_lines.strip_prefix("\u{feff}") else whole_lines).split('\n') {
     number += 1
-    line = split_line(edit reader, text.strip_suffix("\r") else text) else continue
+    if text.trim().is_empty() { continue }
+    line = split_line(text.strip_suffix("\r") else text)
     if header is some(known) {
       handle(number, known.select(line))
     } else {
@@ -44,24 +42,19 @@ pub fn each_line<E>(bytes: [u8], columns: [Text], handle: fn(Int, Line) fails E)
   if header is none { fail Damage.empty }
 }
 
-// Returns none for a blank line.
-fn split_line(edit reader: csv.LineReader, text: [u8]) -> Line? {
-  if text.trim().is_empty() { return none }
+// Each line is read as a file of its own. So an open quote can't swallow the lines below, and a
+// byte-order mark that's left where two files were joined doesn't become part of an id.
+fn split_line(bytes: [u8]) -> Line {
+  text = bytes.utf8() else return :unreadable("the data isn't valid UTF-8")
 
   // A run of zeros left by a crash can cover several rows and still have the right commas.
-  if text.any(byte => byte < ' ' and byte != '\t') {
-    return :unreadable("it has a control character")
-  }
+  if text.chars.any(is_control) { return :unreadable("it has a control character") }
 
-  // Ending the row here keeps an open quote from swallowing the lines below.
-  var result = reader.add_line(text)
-  if result is :need_input { result = reader.end() }
-  match result {
-    :row => :cells(reader.row.map(cell => "{unicode.trim(cell)}"))
-    :invalid(kind) => :unreadable("{kind.message()}")
-    :need_input => none
-  }
+  rows = csv.rows(text, ',') catch e { return :unreadable("{e.kind.message()}") }
+  :cells(if rows.first() is some(row) { row.map(cell => "{unicode.trim(cell)}") } else { [] })
 }
+
+fn is_control(c: Char) -> Bool { c != '\t' and c is '\u{0}'..='\u{1f}' | '\u{7f}'..='\u{9f}' }
 
 // `wanted` has the position in `names` of each column that was asked for.
 type Header { names: List<Text>, wanted: List<Size> }
@@ -88,7 +81,9 @@ fn Header.select(self, line: Line) -> Line {
     return :unreadable("it has {cells.size.with_noun("cell", "cells")}, not {@names.size}")
   }
 
-  if cells == @names { return :unreadable("it repeats the header") }
+  if @names.all(name => cells.any(cell => cell.equals_no_case_ascii(name))) {
+    return :unreadable("it repeats the header")
+  }
 
   :cells(@wanted.map(at => cells[at]))
 }

@@ -26,12 +26,24 @@ test "a damaged line costs only itself" {
   ]
 }
 
+test "every control character but a tab makes a line unreadable" {
+  control = each("\u{1}", "\r", "\u{1f}", "\u{7f}", "\u{80}", "\u{85}", "\u{9f}")
+  expect lines_of("id,name\n1{control},Ann\n2,B\to\u{a1}\n")
+    == ["2: it has a control character", "3: 2|B\to\u{a1}"]
+}
+
+test "files that were joined end to end make no false rows or ids" {
+  header = each("ID,Name", "name,id", "\u{feff}id,name", "\u{feff}\"id\",\"name\"")
+  expect lines_of("id,name\n{header}\n\u{feff}1,Ann\n") == ["2: it repeats the header", "3: 1|Ann"]
+}
+
 test "a line in another encoding is unreadable" {
   expect lines_of(concat(["id,name\n1,Zo", [0xeb], "\n2,Zoë\n"]))
     == ["2: the data isn't valid UTF-8", "3: 2|Zoë"]
 }
 
 expect lines_of("id,name\n").is_empty()
+expect lines_of("\u{feff}\nid,name\n1,Ann\n") == ["3: 1|Ann"]
 expect lines_of("") fails Damage.empty
 expect lines_of("\n \n") fails Damage.empty
 expect lines_of("id,name\n1,Smi") fails Damage.unfinished_line
