@@ -1,6 +1,8 @@
 // These tests run the real main on a simulated machine.
 import csv
+import shlex
 import server/scenarios { CommandResult, read_file, remove_file, run_command, write_file }
+import ./generated { district }
 import ./model
 import ./samples { file_of }
 
@@ -195,40 +197,48 @@ fn night_of(rows: [Text], options: Str = "") -> CommandResult {
   night(rows.map(row => row[..]), options)
 }
 
-type Nights = List<List<model.Edit>> where it.size <= 3
+fn run_args(arguments: [Text]) -> CommandResult { run_command(shlex.join(arguments)) }
+
+type Nights = List<List<generated.Edit>> where it.size <= 3
 
 test "the change files lead to what a plain model expects" (nights: Nights) with scenarios {
   set_time_limit(120s)
-  anyone = "--allow-vanished 0 --allow-vanished 1 --allow-vanished 2"
-  after_night(model.district.map(row => row[..]), () => {
+  after_night(district.map(row => row[..]), () => {
     set_thresholds("*,1")
-    var before = model.after_night(Map(), model.district)
+    var before = records_of(district)
     for edits in nights {
-      rows = model.edited(edits)
-      after = model.after_night(before, rows)
-      var result = night_of(rows, anyone)
+      files = generated.files(district, edits)
+      for table, bytes in files { write_file("in/{table}.csv", bytes) }
+      tonight = model.read(files)
+      after = model.after_night(before, tonight)
+      schools = before.keys().filter_map(name => name.strip_prefix("schools "))
+      command = ["in", "data"] + schools.map(school => "--allow-vanished={school}")
+
+      var result = run_args(command)
       expect (result.exit_code == 4) == model.loses_more_than(1, before, after)
       if result.exit_code == 4 {
         expect loaded() == before
-        result = night_of(rows, "{anyone} --confirm {code_in(result)}")
+        result = run_args(command + ["--confirm={code_in(result)}"])
       }
 
       expect loaded() == after
-      expect result.exit_code == if model.is_clean(rows, after) { 0 } else { 1 }
-      expect night_of(rows, anyone).stdout.starts_with("no changes\n")
+      expect result.exit_code == if model.is_clean(tonight, after) { 0 } else { 1 }
+      expect run_args(command).stdout.starts_with("no changes\n")
       before = after
     }
   })
 }
 
-const second_night: List<Text> = model.district[..8] + ["pupils 2,0,Cy,Fox,5", "enrollments 3,0,2"]
-const third_night: List<Text> = model.district + ["classes 2,0,Music"]
+const second_night: List<Text> = district[..8] + ["pupils 2,0,Cy,Fox,5", "enrollments 3,0,2"]
+const third_night: List<Text> = district + ["classes 2,0,Music"]
 
-fn records_of(rows: [Text]) -> model.Records { model.after_night(Map(), rows) }
+fn records_of(rows: [Text]) -> model.Records {
+  model.after_night(Map(), model.read(generated.files(rows)))
+}
 
 test "whatever fails, a batch is whole, and the next night builds on it" with scenarios {
   set_time_limit(120s)
-  after_night(model.district.map(row => row[..]), () => {
+  after_night(district.map(row => row[..]), () => {
     write_export(second_night.map(row => row[..]))
     result = simulate(() => run_command("in data"))
     if result.exit_code == 0 {
@@ -236,7 +246,7 @@ test "whatever fails, a batch is whole, and the next night builds on it" with sc
       expect loaded() == records_of(second_night)
     }
 
-    expect loaded() == records_of(model.district) or loaded() == records_of(second_night)
+    expect loaded() == records_of(district) or loaded() == records_of(second_night)
     expect night_of(third_night).exit_code == 0
     scenarios.power_loss()
     expect loaded() == records_of(third_night)
@@ -246,16 +256,16 @@ test "whatever fails, a batch is whole, and the next night builds on it" with sc
 test "whatever fails on the first night, it can be run again" with scenarios {
   set_time_limit(120s)
   scenarios.run(main, autostart: false, () => {
-    write_export(model.district.map(row => row[..]))
+    write_export(district.map(row => row[..]))
     _ = simulate(() => run_command("in data"))
-    expect night_of(model.district).exit_code == 0
-    expect loaded() == records_of(model.district)
+    expect night_of(district).exit_code == 0
+    expect loaded() == records_of(district)
   })
 }
 
 test "two runs at once act as if one ran after the other" with scenarios {
   set_time_limit(120s)
-  after_night(model.district.map(row => row[..]), () => {
+  after_night(district.map(row => row[..]), () => {
     write_export(second_night.map(row => row[..]), "second")
     write_export(third_night.map(row => row[..]), "third")
     scenarios.check_concurrent("second data", "third data")

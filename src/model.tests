@@ -1,19 +1,24 @@
-// A slow, plain model of a night, written from README.md. It calls none of the program's code.
+// A slow, plain model of a night, written from README.md and NOTES.md. It calls none of the
+// program's code, nor the library that the program reads CSV with.
+import unicode
 
-// A record's name, such as "pupils P1", and its row, such as "P1,S1,Ann,Lee,3".
-pub type Records = Map<Text, Text>
+// A record's name, such as "pupils P1", and its cells.
+pub type Records = Map<Text, List<Text>>
 
 pub const tables: List<Text> = ["schools", "classes", "pupils", "enrollments"]
 
-// Returns the name of a row such as "pupils P1,S1,Ann,Lee,3".
-fn name_of(row: Str) -> Text { row.cut(',').0 }
+pub fn header_of(table: Str) -> Text {
+  match table {
+    "schools" => "id,name"
+    "classes" => "id,school_id,name"
+    "pupils" => "id,school_id,given_name,family_name,grade"
+    else => "id,class_id,pupil_id"
+  }
+}
 
 fn table_of(name: Str) -> Text { name.cut(' ').0 }
 
-fn line_of(row: Str) -> Text { row.cut(' ').1 else panic("a row starts with its table") }
-
-pub fn parents(name: Str, line: Str) -> List<Text> {
-  cells = line.split(',').list()
+fn parents(name: Str, cells: [Text]) -> List<Text> {
   match table_of(name) {
     "schools" => []
     "enrollments" => ["classes {cells[1]}", "pupils {cells[2]}"]
@@ -21,41 +26,99 @@ pub fn parents(name: Str, line: Str) -> List<Text> {
   }
 }
 
-// The tests damage a row by giving it a stray quote, or by blanking a cell.
-fn is_readable(row: Str) -> Bool { not row.contains("\"") }
+// ## Reading
 
-fn has_blank(row: Str) -> Bool { row.contains(",,") or row.ends_with(",") }
+data Row { name: Text, line: Int, cells: List<Text> }
 
-pub fn after_night(before: Records, export: [Text]) -> Records {
-  rows = export.filter(is_readable)
-  listed = Set.of(rows.map(name_of))
+// An unreadable line is its table and its number.
+pub data Export { rows: List<Row>, unreadable: List<(Text, Int)> }
 
+// `files` has each table's bytes, which begin with its usual header.
+pub fn read(files: Map<Text, List<u8>>) -> Export {
+  var export = Export { rows: [], unreadable: [] }
+  for table, bytes in files {
+    for at, line in bytes.lines() {
+      if at == 0 or line.trim().is_empty() { continue }
+      if readable_cells(table, line) is some(cells) {
+        export.rows.push(Row { name: "{table} {cells[0]}", line: at + 1, cells })
+      } else {
+        export.unreadable.push((table, at + 1))
+      }
+    }
+  }
+
+  export
+}
+
+fn readable_cells(table: Str, line: [u8]) -> List<Text>? {
+  text = try line.utf8()
+  if text.chars.any(c => (Int(c) < 32 and c != '\t') or 127 <= Int(c) < 160) { return none }
+
+  cells = (try split(text.trim_prefix("\u{feff}"))).map(cell => "{unicode.trim(cell)}")
+  header = header_of(table).split(',').map(name => "{name}")
+  if cells.size != header.size or cells[0].is_blank() { return none }
+  if cells.map(cell => cell.lower_ascii()).sorted() == header.sorted() { none } else { cells }
+}
+
+// Splits a line at the commas outside quotes. Returns none if a quote is misplaced.
+pub fn split(line: Str) -> List<Text>? {
+  var cells: List<Text> = [""]
+  for c in line.chars {
+    if c == ',' and cells[cells.size - 1].count("\"") % 2 == 0 {
+      cells.push("")
+    } else {
+      cells[cells.size - 1].push_char(c)
+    }
+  }
+
+  for edit cell in cells {
+    if not cell.has('"') { continue }
+    inside = "{try (try cell.strip_prefix("\"")).strip_suffix("\"")}"
+    if inside.replace("\"\"", "").has('"') { return none }
+    cell = inside.replace("\"\"", "\"")
+  }
+
+  cells
+}
+
+// A pupil's grade is the only fifth cell, and the only one that may be blank.
+fn Row.has_blank(self) -> Bool { @cells.first_items(4).any(cell => cell.is_blank()) }
+
+// ## What's accepted
+
+// The names of the records that are held because of a broken row or an unreadable line.
+fn held_names(before: Records, export: Export) -> Set<Text> {
+  listed = Set.of(export.rows.map(row => row.name))
   var held = Set<Text>()
   for _ in tables {
-    for row in rows {
-      name = name_of(row)
-      has_rival = rows.any(other => name_of(other) == name and other != row)
-      lacks_parent = parents(name, line_of(row)).any(up => held.has(up) or not listed.has(up))
-      if has_blank(row) or has_rival or lacks_parent { held.add(name) }
+    for row in export.rows {
+      has_rival = export.rows.any(other => other.name == row.name and other.cells != row.cells)
+      lacks_parent = parents(row.name, row.cells).any(up => held.has(up) or not listed.has(up))
+      if row.has_blank() or has_rival or lacks_parent { held.add(row.name) }
     }
 
-    for name, line in before {
+    for name, cells in before {
       if listed.has(name) { continue }
-      may_be_there = export.any(row => not is_readable(row) and table_of(row) == table_of(name))
-      if may_be_there or parents(name, line).any(up => held.has(up)) { held.add(name) }
+      may_be_there = export.unreadable.any(((table, _)) => table == table_of(name))
+      if may_be_there or parents(name, cells).any(up => held.has(up)) { held.add(name) }
     }
   }
 
+  held
+}
+
+pub fn after_night(before: Records, export: Export) -> Records {
+  held = held_names(before, export)
   var after = before.filter((name, _) => held.has(name))
-  for row in rows {
-    if not held.has(name_of(row)) { after[name_of(row)] = line_of(row) }
+  for row in export.rows {
+    if not held.has(row.name) { after[row.name] = row.cells }
   }
 
   for _ in tables {
-    for name, line in before {
-      is_named = rows.any(row => parents(name_of(row), line_of(row)).has(name))
-        or after.any((child, child_line) => parents(child, child_line).has(name))
-      if is_named and not after.has(name) { after[name] = line }
+    for name, cells in before {
+      is_named = export.rows.any(row => parents(row.name, row.cells).has(name))
+        or after.any((child, own) => parents(child, own).has(name))
+      if is_named and not after.has(name) { after[name] = cells }
     }
   }
 
@@ -63,8 +126,10 @@ pub fn after_night(before: Records, export: [Text]) -> Records {
 }
 
 // Whether the records are just the export's rows, so that there's nothing to report.
-pub fn is_clean(export: [Text], after: Records) -> Bool {
-  Set.of(after.map((name, line) => "{table_of(name)} {line}")) == Set.of(export)
+pub fn is_clean(export: Export, after: Records) -> Bool {
+  export.unreadable.is_empty()
+    and Set.of(after.map((name, cells) => (name, cells)))
+      == Set.of(export.rows.map(row => (row.name, row.cells)))
 }
 
 // Whether some school would lose more than `most` records.
@@ -76,76 +141,25 @@ pub fn loses_more_than(most: Int, before: Records, after: Records) -> Bool {
 fn school_of(records: Records, name: Text) -> Text {
   var top = name
   while parents(top, records[top]).first() is some(up) { top = copy up }
-  top
+  records[top][0]
 }
+
+// ## The learning software
 
 // Loads one change file as strict learning software would. Returns false if it refuses a row.
 pub fn load(edit records: Records, file_name: Str, text: Str) -> Bool {
   [_, action, table] = file_name.trim_suffix(".csv").split('-').list() else return false
+  if text.lines()[0] != header_of(table) { return false }
   for line in text.lines()[1..] {
-    name = name_of("{table} {line}")
+    cells = split(line) else return false
+    name = "{table} {cells[0]}"
     if records.has(name) == (action == "add") { return false }
-    if not parents(name, line).all(up => records.has(up)) { return false }
-    if action == "withdraw" { records.swap_remove(name) } else { records[name] = line }
+    if not parents(name, cells).all(up => records.has(up)) { return false }
+    if action == "withdraw" { records.swap_remove(name) } else { records[name] = cells }
     if records.any((child, own) => not parents(child, own).all(up => records.has(up))) {
       return false
     }
   }
 
   true
-}
-
-// ## Generated exports
-
-pub type Pick = one | two | three
-pub type Kind = schools | classes | pupils | enrollments
-pub type Flaw = sound | blank | stray_quote
-
-// `set` replaces the rows with an id, and `repeat` adds another.
-pub type Edit = set(Sample) | repeat(Sample) | drop(Kind, Pick) | drop_all(Kind)
-pub data Sample { kind: Kind, id: Pick, first: Pick, second: Pick, flaw: Flaw }
-
-pub const district: List<Text> = [
-  "schools 0,Oak",
-  "schools 1,Elm",
-  "classes 0,0,Art",
-  "classes 1,1,Art",
-  "pupils 0,0,Ann,Lee,3",
-  "pupils 1,1,Bo,Ito,4",
-  "enrollments 0,0,0",
-  "enrollments 1,1,1",
-  "enrollments 2,1,0",
-]
-
-pub fn edited(edits: [Edit]) -> List<Text> {
-  var rows = copy district
-  for step in edits {
-    match step {
-      :set(sample) => {
-        rows.retain(row => name_of(row) != name_of(sample.row()))
-        rows.push(sample.row())
-      }
-      :repeat(sample) => rows.push(sample.row())
-      :drop(kind, id) => rows.retain(row => name_of(row) != "{kind.name} {Int(id)}")
-      :drop_all(kind) => rows.retain(row => table_of(row) != kind.name)
-    }
-  }
-
-  rows
-}
-
-fn Sample.row(self) -> Text {
-  value = match @flaw {
-    :sound => "{Int(@second)}"
-    :blank => ""
-    :stray_quote => "\"{Int(@second)}"
-  }
-
-  rest = match @kind {
-    :schools => value
-    :classes | :enrollments => "{Int(@first)},{value}"
-    :pupils => "{Int(@first)},{value},Lee,3"
-  }
-
-  "{@kind.name} {Int(@id)},{rest}"
 }

@@ -1,7 +1,8 @@
 import ./changes
+import ./generated
 import ./model
-import ./roster
-import ./samples { export_of, one_school }
+import ./roster { Table }
+import ./samples { export_from, export_of, one_school }
 
 const school = "schools S1,Oak"
 const class = "classes C1,S1,Art"
@@ -47,14 +48,46 @@ test "a held record keeps the parents that it had" {
   expect changes_for(["schools S2,Elm", "pupils P1,S2,,Lee,3"]) == ["add S2"]
 }
 
-test "agrees with a plain model" (nights: List<List<model.Edit>>) {
+// These may turn an id into another that's just as good, which nothing can detect.
+fn could_be_in_id(byte: u8) -> Bool { byte is '\t' | '\n' | ' '..='~' and byte is not ',' | '"' }
+
+test "no stray byte gets a record withdrawn, unless it makes another id" {
+  // Nothing names these records, so only their own lines can keep them.
+  (table, line) = each(
+    (Table.schools, "S2,Elm\n"),
+    (Table.classes, "C2,S1,Art\n"),
+    (Table.pupils, "P2,S1,Bo,Ito,4\n"),
+    (Table.enrollments, "E2,C1,P1\n"),
+  )
+
+  rows = [school, class, pupil, enrollment]
+  row = "{table.name} {line.trim()}"
+  accepted = samples.roster_of([school, class, pupil, enrollment, row])
+  kept = accepted.records.keys().sorted_by(key => key.label())
+  whole = export_of(rows)
+  for at in 0..line.size - 1 {
+    for removed in 0..=1 {
+      for byte in u8(0)..=255 {
+        if at + removed <= 2 and could_be_in_id(byte) { continue }
+        damaged = concat([line[..at], [byte], line[at + removed..]])
+        var export = copy whole
+        export.add_table(table, concat([model.header_of(table.name), "\n", damaged]))
+        expect next_roster(accepted, export).records.keys().sorted_by(key => key.label()) == kept
+      }
+    }
+  }
+}
+
+test "agrees with a plain model" (nights: List<List<generated.Edit>>) {
+  set_time_limit(120s)
   var accepted = Roster.empty(), expected = model.Records()
-  for rows in [model.district] + nights.map(model.edited) {
-    accepted = next_roster(accepted, export_of(rows.map(row => row[..])))
-    expected = model.after_night(expected, rows)
+  for edits in [List<generated.Edit>()] + nights {
+    files = generated.files(generated.district, edits)
+    accepted = next_roster(accepted, export_from(files))
+    expected = model.after_night(expected, model.read(files))
     expect Map.of_pairs(
       accepted.records.map(
-        (key, record) => ("{key.table.name} {key.id}", roster.cells(key, record).join(","))
+        (key, record) => ("{key.table.name} {key.id}", roster.cells(key, record))
       )
     ) == expected
   }

@@ -42,3 +42,10 @@ pub fn export_of(rows: [Str]) -> Export {
   for table in Table.all { built.add_table(table, file_of(table, rows)) }
   built
 }
+
+// `files` has each table's bytes, by its name.
+pub fn export_from(files: Map<Text, List<u8>>) -> Export {
+  var built = Export.empty()
+  for table in Table.all { built.add_table(table, files[table.name]) }
+  built
+}

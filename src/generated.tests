@@ -1,0 +1,142 @@
+// Exports that are made by editing and damaging a small district's.
+import ./model
+
+pub const district: List<Text> = [
+  "schools 0,Oak",
+  "schools 1,Elm",
+  "classes 0,0,Art",
+  "classes 1,1,Art",
+  "pupils 0,0,Ann,Lee,3",
+  "pupils 1,1,Bo,Ito,4",
+  "enrollments 0,0,0",
+  "enrollments 1,1,1",
+  "enrollments 2,1,0",
+]
+
+pub type Pick = one | two | three
+pub type Kind = schools | classes | pupils | enrollments
+pub type Flaw = sound | blank | stray_quote
+pub data Sample { kind: Kind, id: Pick, first: Pick, second: Pick, flaw: Flaw }
+
+// `set` replaces the rows with an id, and `repeat` adds another.
+pub type Edit =
+  | set(Sample)
+  | repeat(Sample)
+  | drop(Kind, Pick)
+  | drop_all(Kind)
+  | damage(Kind, Pick, Damage)
+
+// A position is taken modulo the size of the line, which includes its line ending.
+pub type Position = Int where 0 <= it < 16
+
+pub type Damage =
+  | insert(Position, Stray)
+  | overwrite(Position, Stray)
+  | delete(Position)
+  | lose_start(Position)
+  | lose_end(Position)
+  | blank_cell(Position)
+  | quote_cell(Position, Stray)
+  | join_next
+  | semicolons
+  | header_before(is_upper: Bool)
+
+pub table Stray | text: Str {
+  comma         | ","
+  quote         | "\""
+  space         | " "
+  tab           | "\t"
+  cr            | "\r"
+  lf            | "\n"
+  zero          | "\u{0}"
+  delete        | "\u{7f}"
+  next_line     | "\u{85}"
+  wide_space    | "\u{a0}"
+  mark          | "\u{feff}"
+  letter        | "ë"
+  half_letter   | "ë"
+}
+
+fn Stray.bytes(self) -> List<u8> {
+  if self == :half_letter { @text.bytes[..1] } else { @text.bytes }
+}
+
+// Returns each table's file, from rows such as "pupils 0,0,Ann,Lee,3".
+pub fn files(rows: [Text], edits: [Edit] = []) -> Map<Text, List<u8>> {
+  var lines = Kind.all.map(kind => rows.filter_map(row => line_for(kind, row)))
+  for step in edits {
+    match step {
+      :set(sample) => {
+        lines[Int(sample.kind)].retain(line => not has_id(line, sample.id))
+        lines[Int(sample.kind)].push(sample.line())
+      }
+      :repeat(sample) => lines[Int(sample.kind)].push(sample.line())
+      :drop(kind, id) => lines[Int(kind)].retain(line => not has_id(line, id))
+      :drop_all(kind) => lines[Int(kind)].clear()
+      :damage(kind, id, damage) => for edit line in lines[Int(kind)] {
+        if has_id(line, id) { line = damaged(kind, line, damage) }
+      }
+    }
+  }
+
+  Map.of(Kind.all, kind => ("{kind.name}", file(kind, lines[Int(kind)])))
+}
+
+fn line_for(kind: Kind, row: Str) -> List<u8>? {
+  concat([try row.strip_prefix("{kind.name} "), "\n"])
+}
+
+fn has_id(line: [u8], id: Pick) -> Bool { line.starts_with("{Int(id)},") }
+
+// A file that ends mid-line stops the night, which other tests cover.
+fn file(kind: Kind, lines: [List<u8>]) -> List<u8> {
+  bytes = concat([model.header_of(kind.name), "\n", lines.flatten()])
+  if bytes.ends_with("\n") { bytes } else { concat([bytes, "\n"]) }
+}
+
+fn damaged(kind: Kind, line: [u8], damage: Damage) -> List<u8> {
+  var cells = (line.strip_suffix("\n") else line).split(',').map(cell => copy cell)
+  match damage {
+    :insert(at, stray) => splice(line, at, 0, stray.bytes())
+    :overwrite(at, stray) => splice(line, at, 1, stray.bytes())
+    :delete(at) => splice(line, at, 1, [])
+    :lose_start(at) => line[at % line.size..]
+    :lose_end(at) => concat([line[..at % line.size], "\n"])
+    :blank_cell(at) => {
+      cells[at % cells.size].clear()
+      concat([cells.join(","), "\n"])
+    }
+    :quote_cell(at, stray) => {
+      escaped = stray.bytes().replace("\"", "\"\"")
+      cells[at % cells.size] = concat(["\"", cells[at % cells.size], escaped, "\""])
+      concat([cells.join(","), "\n"])
+    }
+    :join_next => line[..line.size - 1]
+    :semicolons => line.replace(",", ";")
+    :header_before(is_upper) => {
+      header = model.header_of(kind.name)
+      concat([if is_upper { header.upper_ascii() } else { "\u{feff}{header}" }, "\r\n", line])
+    }
+  }
+}
+
+fn splice(line: [u8], position: Position, removed: Int, added: [u8]) -> List<u8> {
+  at = position % line.size
+  concat([line[..at], added, line[at + removed..]])
+}
+
+fn Sample.line(self) -> List<u8> {
+  value = match @flaw {
+    :sound => "{Int(@second)}"
+    :blank => ""
+    :stray_quote => "\"{Int(@second)}"
+  }
+
+  rest = match @kind {
+    :schools => value
+    :classes | :enrollments => "{Int(@first)},{value}"
+    :pupils => "{Int(@first)},{value},Lee,3"
+  }
+
+  "{Int(@id)},{rest}\n".into_bytes()
+}
