@@ -32,6 +32,10 @@ SPEC.md is a short brief, so these were decided without the district.
 - Rows that repeat each other exactly count as one record, though each counts for `--counts`.
 - A pupil may be enrolled in another school's class. An enrollment counts toward its class's school.
 - A move to another school is a change, and doesn't count as a removal.
+- A row belongs to the school that its links lead to, through the export or else the accepted set. An
+  enrollment's class is tried before its pupil, and then the links that the record was accepted with.
+  That school's office gets its problems, and the row, even if it's held, shows that the school hasn't
+  vanished. If the links lead to no school, the problems go to the district.
 - A school hasn't vanished if the table's unreadable lines could be all the missing rows of such
   schools. Those records are held instead.
 - A code that isn't needed is ignored, and so is `--allow-vanished` for a school that hasn't vanished.

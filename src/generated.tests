@@ -61,6 +61,17 @@ fn Stray.bytes(self) -> List<u8> {
   if self == :half_letter { @text.bytes[..1] } else { @text.bytes }
 }
 
+// Each night's edits start from the same district, so what one night drops the next brings back.
+pub data Night { edits: List<Edit>, may_vanish: Pick? }
+
+pub type Nights = List<Night> where it.size <= 3
+
+pub fn Night.files(self) -> Map<Text, List<u8>> { files(district, @edits) }
+
+pub fn Night.allowed(self) -> List<Text> {
+  if @may_vanish is some(school) { ["{Int(school)}"] } else { [] }
+}
+
 // Returns each table's file, from rows such as "pupils 0,0,Ann,Lee,3".
 pub fn files(rows: [Text], edits: [Edit] = []) -> Map<Text, List<u8>> {
   var lines = Kind.all.map(kind => rows.filter_map(row => line_for(kind, row)))

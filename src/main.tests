@@ -199,20 +199,44 @@ fn night_of(rows: [Text], options: Str = "") -> CommandResult {
 
 fn run_args(arguments: [Text]) -> CommandResult { run_command(shlex.join(arguments)) }
 
-type Nights = List<List<generated.Edit>> where it.size <= 3
+fn allowing(schools: [Text]) -> List<Text> { schools.map(school => "--allow-vanished={school}") }
 
-test "the change files lead to what a plain model expects" (nights: Nights) with scenarios {
+// All that DATA holds.
+fn saved_files() -> Map<Text, List<u8>> {
+  scenarios.main_host().edit_disk(disk => disk.files.filter((path, _) => path.starts_with("data/")))
+}
+
+// If the model says that schools have vanished, checks that the run stops for just those, and
+// changes nothing. Returns the options that let them go.
+fn pass_vanished(command: [Text], gone: [(Text, Text, Int)]) -> List<Text> {
+  if gone.is_empty() { return [] }
+
+  untouched = saved_files()
+  result = run_args(command)
+  expect result.exit_code == 3 and saved_files() == untouched
+  expect result.stdout.lines().map(line => copy line) == gone.map(
+    ((
+      table,
+      school,
+      missing,
+    )) => "school {school} has no rows left in {table}.csv: {missing} missing"
+  )
+
+  allowing(gone.map(((_, school, _)) => school))
+}
+
+test "the change files lead to what a plain model expects" (nights: generated.Nights)
+    with scenarios {
   set_time_limit(120s)
   after_night(district.map(row => row[..]), () => {
     set_thresholds("*,1")
     var before = records_of(district)
-    for edits in nights {
-      files = generated.files(district, edits)
-      for table, bytes in files { write_file("in/{table}.csv", bytes) }
-      tonight = model.read(files)
+    for drawn in nights {
+      for table, bytes in drawn.files() { write_file("in/{table}.csv", bytes) }
+      tonight = model.read(drawn.files())
       after = model.after_night(before, tonight)
-      schools = before.keys().filter_map(name => name.strip_prefix("schools "))
-      command = ["in", "data"] + schools.map(school => "--allow-vanished={school}")
+      var command = ["in", "data"] + allowing(drawn.allowed())
+      command += pass_vanished(command, model.vanished(before, tonight, drawn.allowed()))
 
       var result = run_args(command)
       expect (result.exit_code == 4) == model.loses_more_than(1, before, after)

@@ -132,16 +132,54 @@ pub fn is_clean(export: Export, after: Records) -> Bool {
       == Set.of(export.rows.map(row => (row.name, row.cells)))
 }
 
-// Whether some school would lose more than `most` records.
-pub fn loses_more_than(most: Int, before: Records, after: Records) -> Bool {
-  losers = before.keys().filter(name => not after.has(name)).map(name => school_of(before, name))
-  losers.any(school => losers.count(other => other == school) > most)
-}
+// ## Whose a record is
 
 fn school_of(records: Records, name: Text) -> Text {
   var top = name
   while parents(top, records[top]).first() is some(up) { top = copy up }
   records[top][0]
+}
+
+// The schools that a row could belong to, likeliest first: by its own links, and then by those that
+// its record was accepted with.
+fn candidates(before: Records, export: Export, name: Text, cells: [Text]) -> List<Text> {
+  if table_of(name) == "schools" { return [cells[0]] }
+
+  var found = List<Text>()
+  for up in parents(name, cells) + parents(name, before.get(name) else cells) {
+    known = export.rows.first_where(row => row.name == up)?.cells else before.get(up) else continue
+    found += candidates(before, export, up, known)
+  }
+
+  found
+}
+
+// ## What stops a night
+
+// Returns a table, a school and a count of its missing records, for each school that has vanished.
+pub fn vanished(before: Records, export: Export, allowed: [Text]) -> List<(Text, Text, Int)> {
+  var found = List<(Text, Text, Int)>()
+  for table in tables {
+    rows = export.rows.filter(row => table_of(row.name) == table)
+    present = rows.flat_map(row => candidates(before, export, row.name, row.cells).first_items(1))
+    losers = before.keys()
+      .filter(name => table_of(name) == table and not rows.any(row => row.name == name))
+      .map(name => school_of(before, name))
+      .filter(school => not present.has(school) and not allowed.has(school))
+    if losers.size <= export.unreadable.count(((own, _)) => own == table) { continue }
+
+    for school in Set.of(losers).keys().sorted() {
+      found.push((table, school, losers.count(other => other == school)))
+    }
+  }
+
+  found
+}
+
+// Whether some school would lose more than `most` records.
+pub fn loses_more_than(most: Int, before: Records, after: Records) -> Bool {
+  losers = before.keys().filter(name => not after.has(name)).map(name => school_of(before, name))
+  losers.any(school => losers.count(other => other == school) > most)
 }
 
 // ## The learning software

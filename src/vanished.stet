@@ -26,6 +26,12 @@ fn find_in(table: Table, accepted: Roster, export: Export, allowed: [Text]) -> L
     if problems.office_for(accepted, export, key, listing.first.record) is some(school) {
       missing.swap_remove(school)
     }
+
+    for rival in listing.rivals {
+      if problems.office_for(accepted, export, key, rival.record) is some(school) {
+        missing.swap_remove(school)
+      }
+    }
   }
 
   // If the unreadable lines could be all the missing rows, those are held back instead.

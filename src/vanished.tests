@@ -1,4 +1,7 @@
-import ./samples { export_of, one_school }
+import ./generated
+import ./model
+import ./reconcile
+import ./samples { export_from, export_of, one_school }
 
 const school = "schools S1,Oak"
 const class = "classes C1,S1,Art"
@@ -34,4 +37,26 @@ test "an unreadable line explains one missing row, and no more" {
   two_pupils = samples.roster_of([school, pupil, "pupils P2,S1,Bo,Ito,4"])
   expect find(two_pupils, export_of([school, "pupils ???"]), [])
     == [Vanished { school: "S1", table: :pupils, missing: 2 }]
+}
+
+test "a row is left even if an earlier one has its id" {
+  (other, own) = ("classes C2,S2,Art", "classes C2,S1,Art")
+  expect gone_from([school, "schools S2,Elm", own, other, pupil, enrollment]).is_empty()
+  expect gone_from([school, "schools S2,Elm", other, own, pupil, enrollment]).is_empty()
+}
+
+test "agrees with a plain model" (nights: generated.Nights) {
+  set_time_limit(120s)
+  first = generated.files(generated.district)
+  var accepted = reconcile.next_roster(Roster.empty(), export_from(first))
+  var before = model.after_night(Map(), model.read(first))
+  for night in nights {
+    (export, tonight) = (export_from(night.files()), model.read(night.files()))
+    found = find(accepted, export, night.allowed())
+    expect found.map(gone => ("{gone.table.name}", gone.school, gone.missing))
+      == model.vanished(before, tonight, night.allowed())
+
+    accepted = reconcile.next_roster(accepted, export)
+    before = model.after_night(before, tonight)
+  }
 }
