@@ -1,4 +1,5 @@
 import ./changes as diff
+import ./roster { Key, Record, Table }
 import ./samples { roster_of }
 
 const rows: List<Str> = [
@@ -32,4 +33,24 @@ test "a code confirms only the withdrawals that it was shown with, and only once
   expect asking(["P2", "P3", "E1"], confirmation: code) is not none
   expect asking(["P2", "P3"], batch: 2, confirmation: code) is not none
   expect asking(["P2", "P3"], confirmation: "") is not none
+}
+
+test "no two sets of withdrawals share a code, even if their ids run together or recur" {
+  keys = [(Table.pupils, "1"), (Table.pupils, "2"), (Table.pupils, "12"), (Table.classes, "1")].map(
+    ((table, id)) => Key { table, id }
+  )
+  var codes = Set<Text>()
+  for batch in [1, 11] {
+    for chosen in 0..1 << keys.size {
+      var made = List<Change>()
+      for at, key in keys {
+        record = Record { links: [], details: [] }
+        if ((chosen >> at) & 1) == 1 { made.push(Change { action: :withdraw, key, record }) }
+      }
+
+      codes.add(code_for(batch, made))
+    }
+  }
+
+  expect codes.size == 2 << keys.size
 }

@@ -61,8 +61,15 @@ fn Stray.bytes(self) -> List<u8> {
   if self == :half_letter { @text.bytes[..1] } else { @text.bytes }
 }
 
+pub type Count = Int where 0 <= it <= 4
+
+// The district's schools have 4 and 5 records, so steps of 5% land on their exact shares.
+pub type Twentieths = Int where 0 <= it <= 20
+
+pub type Limit = unset | records(Count) | percent(Twentieths)
+
 // Each night's edits start from the same district, so what one night drops the next brings back.
-pub data Night { edits: List<Edit>, may_vanish: Pick? }
+pub data Night { edits: List<Edit>, may_vanish: Pick?, limits: [Limit; 4] }
 
 pub type Nights = List<Night> where it.size <= 3
 
@@ -70,6 +77,20 @@ pub fn Night.files(self) -> Map<Text, List<u8>> { files(district, @edits) }
 
 pub fn Night.allowed(self) -> List<Text> {
   if @may_vanish is some(school) { ["{Int(school)}"] } else { [] }
+}
+
+// The rows of thresholds.csv. The general one comes after one school's own, and before the others.
+pub fn Night.thresholds(self) -> List<(Text, Text)> {
+  var rows = List<(Text, Text)>()
+  for at, school in ["0", "*", "1", "2"] {
+    match @limits[at] {
+      :unset => {}
+      :records(count) => rows.push((school, "{count}"))
+      :percent(twentieths) => rows.push((school, "{5 * twentieths}%"))
+    }
+  }
+
+  rows
 }
 
 // Returns each table's file, from rows such as "pupils 0,0,Ann,Lee,3".

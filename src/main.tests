@@ -225,28 +225,57 @@ fn pass_vanished(command: [Text], gone: [(Text, Text, Int)]) -> List<Text> {
   allowing(gone.map(((_, school, _)) => school))
 }
 
-test "the change files lead to what a plain model expects" (nights: generated.Nights)
-    with scenarios {
+// If the model says that schools would lose too much, checks that the run stops for just those,
+// lists every withdrawal and changes only the reports. Returns the code that it shows.
+fn pass_thresholds(command: [Text], excesses: [Text], withdrawals: [(Text, Text, Text)]) -> Text? {
+  if excesses.is_empty() { return none }
+
+  untouched = without_reports(saved_files())
+  result = run_args(command)
+  expect result.exit_code == 4 and without_reports(saved_files()) == untouched
+  expect result.stdout.lines().map(line => copy line) == excesses
+  expect report_rows("withdrawals-to-confirm.csv")
+      .map(row => (row[0], row[1], row[2]))
+      .map(((school, file, id)) => (unmarked(school), "{file.trim_suffix(".csv")}", unmarked(id)))
+      .sorted()
+    == withdrawals.sorted()
+
+  code_in(result)
+}
+
+fn without_reports(files: Map<Text, List<u8>>) -> Map<Text, List<u8>> {
+  files.filter((path, _) => not path.starts_with("data/reports/"))
+}
+
+// A report marks a cell that a spreadsheet would convert. No generated cell has a ' of its own.
+fn unmarked(cell: Str) -> Text { cell.trim_prefix("'") }
+
+test "each night goes as a plain model expects" (nights: generated.Nights) with scenarios {
   set_time_limit(120s)
   after_night(district.map(row => row[..]), () => {
-    set_thresholds("*,1")
-    var before = records_of(district)
+    // The last code stays on the command line, as if it had been left in the nightly job.
+    var before = records_of(district), code = "none"
     for drawn in nights {
       for table, bytes in drawn.files() { write_file("in/{table}.csv", bytes) }
+      set_thresholds(drawn.thresholds().map(((id, limit)) => "{id},{limit}").join("\n"))
       tonight = model.read(drawn.files())
       after = model.after_night(before, tonight)
+
       var command = ["in", "data"] + allowing(drawn.allowed())
-      command += pass_vanished(command, model.vanished(before, tonight, drawn.allowed()))
+      gone = model.vanished(before, tonight, drawn.allowed())
+      command += pass_vanished(command + ["--confirm={code}"], gone)
 
-      var result = run_args(command)
-      expect (result.exit_code == 4) == model.loses_more_than(1, before, after)
-      if result.exit_code == 4 {
-        expect loaded() == before
-        result = run_args(command + ["--confirm={code_in(result)}"])
-      }
+      excesses = model.excesses(drawn.thresholds(), before, after)
+      withdrawals = model.withdrawals(before, after)
+      code = pass_thresholds(command + ["--confirm={code}"], excesses, withdrawals) else code
 
-      expect loaded() == after
+      result = run_args(command + ["--confirm={code}"])
       expect result.exit_code == if model.is_clean(tonight, after) { 0 } else { 1 }
+      expect loaded() == after
+
+      // A held enrollment moves with its class, and may now be missing from another school.
+      gone_now = model.vanished(after, tonight, drawn.allowed() + gone.map(((_, id, _)) => id))
+      command += pass_vanished(command, gone_now)
       expect run_args(command).stdout.starts_with("no changes\n")
       before = after
     }

@@ -176,10 +176,39 @@ pub fn vanished(before: Records, export: Export, allowed: [Text]) -> List<(Text,
   found
 }
 
-// Whether some school would lose more than `most` records.
-pub fn loses_more_than(most: Int, before: Records, after: Records) -> Bool {
-  losers = before.keys().filter(name => not after.has(name)).map(name => school_of(before, name))
-  losers.any(school => losers.count(other => other == school) > most)
+// Returns the school, the table and the id of each record that's withdrawn.
+pub fn withdrawals(before: Records, after: Records) -> List<(Text, Text, Text)> {
+  before
+    .filter((name, _) => not after.has(name))
+    .map((name, cells) => (school_of(before, name), table_of(name), cells[0]))
+}
+
+// `thresholds` has the cells of thresholds.csv, such as ("*", "5%"). Returns the message for each
+// school that would lose too many records.
+pub fn excesses(thresholds: [(Text, Text)], before: Records, after: Records) -> List<Text> {
+  var messages = List<Text>()
+  for school in Set.of(before.keys().map(name => school_of(before, name))).keys().sorted() {
+    own = before.keys().filter(name => school_of(before, name) == school)
+    lost = own.count(name => not after.has(name))
+
+    var threshold = "0"
+    for wanted in ["*", school[..]] {
+      for (id, text) in thresholds {
+        if id == wanted { threshold = copy text }
+      }
+    }
+
+    number = threshold.trim_suffix("%").to_int() else panic("the tests write good thresholds")
+    most = if threshold.ends_with("%") { number * own.size / 100 } else { number }
+    if lost > most {
+      messages.push(
+        "school {school} would lose {lost} of its {own.size} records, "
+          + "and its threshold is {threshold}"
+      )
+    }
+  }
+
+  messages
 }
 
 // ## The learning software

@@ -45,6 +45,13 @@ test "a row is left even if an earlier one has its id" {
   expect gone_from([school, "schools S2,Elm", other, own, pupil, enrollment]).is_empty()
 }
 
+test "a held enrollment that has moved with its class is missing from its new school" {
+  export = export_of([school, "schools S2,Elm", "classes C1,S2,Art", "pupils P1,S1,,Lee,3"])
+  expect find(one_school(), export, ["S1"]).is_empty()
+  expect find(reconcile.next_roster(one_school(), export), export, ["S1"])
+    == [Vanished { school: "S2", table: :enrollments, missing: 1 }]
+}
+
 test "agrees with a plain model" (nights: generated.Nights) {
   set_time_limit(120s)
   first = generated.files(generated.district)
