@@ -1,5 +1,7 @@
 // These tests run the real main on a simulated machine.
+import codec
 import csv
+import sha256
 import shlex
 import server/scenarios { CommandResult, read_file, remove_file, run_command, write_file }
 import ./generated { district }
@@ -250,6 +252,26 @@ fn without_reports(files: Map<Text, List<u8>>) -> Map<Text, List<u8>> {
 // A report marks a cell that a spreadsheet would convert. No generated cell has a ' of its own.
 fn unmarked(cell: Str) -> Text { cell.trim_prefix("'") }
 
+fn list_name(office: Text?) -> Text {
+  school = office else return "district.csv"
+  name = school.percent_encode()
+  suffix = if name.size > 100 { "-{codec.hex(sha256.sha256(school))}" } else { "" }
+  "school-{name.first_bytes(100)}{suffix}.csv"
+}
+
+// Checks that reports/ has just these lists, that each has just these entries, and that every entry
+// gives a reason.
+fn expect_reports(lists: Map<Text?, List<List<Text>>>, others: [Text]) {
+  names =
+    saved_files().keys().filter_map(path => path.strip_prefix("data/reports/").map(s => copy s))
+  expect names.sorted() == (lists.keys().map(list_name) + others).sorted()
+  for office, entries in lists {
+    rows = report_rows(list_name(office))
+    expect rows.map(row => row[..4].map(unmarked)).sorted() == entries.sorted()
+    expect rows.all(row => row[4].cut_text(": ").1 is some(reason) and not reason.is_blank())
+  }
+}
+
 test "each night goes as a plain model expects" (nights: generated.Nights) with scenarios {
   set_time_limit(120s)
   after_night(district.map(row => row[..]), () => {
@@ -267,11 +289,16 @@ test "each night goes as a plain model expects" (nights: generated.Nights) with 
 
       excesses = model.excesses(drawn.thresholds(), before, after)
       withdrawals = model.withdrawals(before, after)
-      code = pass_thresholds(command + ["--confirm={code}"], excesses, withdrawals) else code
+      lists = model.problem_lists(before, tonight)
+      if pass_thresholds(command + ["--confirm={code}"], excesses, withdrawals) is some(shown) {
+        expect_reports(lists, ["withdrawals-to-confirm.csv"])
+        code = shown
+      }
 
       result = run_args(command + ["--confirm={code}"])
       expect result.exit_code == if model.is_clean(tonight, after) { 0 } else { 1 }
       expect loaded() == after
+      expect_reports(lists, [])
 
       // A held enrollment moves with its class, and may now be missing from another school.
       gone_now = model.vanished(after, tonight, drawn.allowed() + gone.map(((_, id, _)) => id))

@@ -154,6 +154,39 @@ fn candidates(before: Records, export: Export, name: Text, cells: [Text]) -> Lis
   found
 }
 
+// ## The problem lists
+
+// Returns each office's list, where none is the district. An entry is the file, the line, the id
+// and the details of what's wrong.
+pub fn problem_lists(before: Records, export: Export) -> Map<Text?, List<List<Text>>> {
+  var lists = Map<Text?, List<List<Text>>>()
+  lists[none] = export.unreadable.map(((table, line)) => ["{table}.csv", "{line}", "", ""])
+  for row in export.rows {
+    if table_of(row.name) == "schools" { lists[row.cells[0]] = [] }
+  }
+
+  held = held_names(before, export)
+  for row in export.rows {
+    first = export.rows.first_where(other => other.name == row.name) else panic("it's there itself")
+    if not held.has(row.name) or (row != first and row.cells == first.cells) { continue }
+    office = candidates(before, export, row.name, row.cells).first()
+    lists.get_or_insert(office, []).push(entry(row.name, "{row.line}", row.cells))
+  }
+
+  for name, cells in after_night(before, export) {
+    if export.rows.any(row => row.name == name) { continue }
+    office = candidates(before, export, name, cells).first()
+    lists.get_or_insert(office, []).push(entry(name, "", cells))
+  }
+
+  lists
+}
+
+fn entry(name: Str, line: Text, cells: [Text]) -> List<Text> {
+  details = cells[1 + parents(name, cells).size..].filter(cell => not cell.is_empty())
+  ["{table_of(name)}.csv", line, cells[0], details.join(" ")]
+}
+
 // ## What stops a night
 
 // Returns a table, a school and a count of its missing records, for each school that has vanished.
