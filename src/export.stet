@@ -1,6 +1,6 @@
 // One night's export, as it was read. Its links haven't been followed yet.
 import ./roster { Key, Record, Table }
-import ./sheet
+import ./sheet { Line, Sheet }
 
 const optional_columns: List<Text> = ["grade"]
 
@@ -32,23 +32,72 @@ pub fn Export.school_ids(self) -> List<Text> {
   @listings.filter_map((key, _) => if key.table == :schools { key.id } else { none })
 }
 
+// A line is either listed under its id, or recorded as unreadable.
+pub spec fn Export.has_line(self, table: Table, number: Int, line: Line) -> Bool {
+  if line is :cells(cells) and cells.first() is some(id) and not id.is_blank() {
+    @listings.has(Key { table, id })
+  } else {
+    @unreadable.get(table) is some(lines) and any bad in lines { bad.line == number }
+  }
+}
+
+pub spec fn Export.has_lines(self, table: Table, file: Sheet, count: Int) -> Bool {
+  every at in 0..count {
+    file.line(at) returns _ and if file.line(at) is some(line) { @has_line(table, at + 1, line) }
+  }
+}
+
+pub spec fn Export.extends(self, earlier: Export) -> Bool {
+  (every key, _ in earlier.listings { @listings.has(key) })
+    and every table, lines in earlier.unreadable {
+      @unreadable.get(table) is some(now) and lines.is_prefix_of(now)
+    }
+}
+
+// Every line of the file is blank, or parses as a row with some other id.
+pub spec fn surely_lacks(bytes: [u8], key: Key) -> Bool {
+  sheet.open(bytes, key.table.columns()) returns file and every at in 0..file.lines.size {
+    file.line(at) returns _
+      and if file.line(at) is some(line) {
+        line is :cells(cells) and cells.first() is some(id) and not id.is_blank() and id != key.id
+      }
+  }
+}
+
+pub spec fn Export.has_file(self, table: Table, bytes: [u8]) -> Bool {
+  sheet.open(bytes, table.columns()) returns file and @has_lines(table, file, file.lines.size)
+}
+
 // Fails with a `sheet.Damage` if the file as a whole can't be used.
 pub fn Export.add_table(edit self, table: Table, bytes: [u8]) {
+  // No line is lost, whether it's of this file or an earlier one.
+  claim if succeeds { @has_file(table, bytes) }
+  claim @extends(old self)
+
   columns = table.columns()
-  sheet.each_line(bytes, columns, (number, line) => {
+  file = sheet.open(bytes, columns)
+  for at in 0..file.lines.size {
+    invariant @has_lines(table, file, at) and @extends(old self)
+
+    line = file.line(at) else continue
     @row_counts[Int(table)] += 1
     match line {
-      :cells(cells) => @add_row(table, columns, number, cells)
-      :unreadable(reason) => @add_unreadable(table, number, reason)
+      :cells(cells) => @add_row(table, columns, at + 1, cells)
+      :unreadable(reason) => @add_unreadable(table, at + 1, reason)
     }
-  })
+  }
 }
 
 fn Export.add_unreadable(edit self, table: Table, line: Int, reason: Str) {
+  claim @extends(old self)
+  claim @unreadable.get(table) is some(lines) and any bad in lines { bad.line == line }
+
   @unreadable.get_or_insert(table, []).push(Unreadable { line, reason })
 }
 
-fn Export.add_row(edit self, table: Table, columns: [Text], line: Int, cells: [Text]) {
+fn Export.add_row(edit self, table: Table, columns: [Text], line: Int, cells: List<Text>) {
+  claim @extends(old self) and @has_line(table, line, :cells(cells))
+
   if cells[0].is_blank() { return @add_unreadable(table, line, "its id is blank") }
 
   var blanks = List<Text>()

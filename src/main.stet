@@ -8,7 +8,7 @@ import ./approval
 import ./batch
 import ./changes { Action, Change }
 import ./counts
-import ./export { Export }
+import ./export { Export, surely_lacks }
 import ./problems
 import ./reconcile
 import ./reports
@@ -51,7 +51,16 @@ claim before store.Store.commit(kept, next, files) {
     and batch.files(made) returned files
 }
 
-// Those changes have passed the thresholds that were read, or else the operator gave their code.
+// A row that fails to parse is never taken as a withdrawal: a record leaves the accepted set only
+// if the bytes of its table's file leave no doubt that it's gone.
+claim before store.Store.commit(kept, next, _) {
+  every key, _ in kept.accepted.roster.records {
+    next.records.has(key)
+      or any read_table(_, table) returned bytes { table == key.table and surely_lacks(bytes, key) }
+  }
+}
+
+// The changes have passed the thresholds that were read, or else the operator gave their code.
 claim before store.Store.commit(kept, _, _) {
   last cli.read<Options> returned options
     and last read_thresholds returned limits
@@ -111,15 +120,34 @@ fn incomplete(file: Str, reason: Str) -> Stop {
   Stop { exit: :incomplete, message: "nothing was accepted: {file}: {reason}" }
 }
 
+fn read_table(folder: Path, table: Table) -> List<u8> { io.read("{folder}/{table.file_name()}") }
+
 fn read_export(folder: Path) -> Export {
+  // The export accounts for every line of every table's file.
+  claim if succeeds {
+    every table: Table {
+      any read_table(from, named) returned bytes {
+        from == folder and named == table and result.has_file(table, bytes)
+      }
+    }
+  }
+
   // A wrong path is the operator's mistake, whereas a missing table is the exporter's.
   present = io.list_names(folder)
 
   var export = Export.empty()
-  for table in Table.all {
+  for at, table in Table.all {
+    invariant every done: Table {
+      if Int(done) < at {
+        any read_table(from, named) returned bytes {
+          from == folder and named == done and export.has_file(done, bytes)
+        }
+      }
+    }
+
     name = table.file_name()
     if not present.has(name) { fail incomplete(name, "it's missing") }
-    export.add_table(table, io.read("{folder}/{name}")) catch sheet.Damage(damage) {
+    export.add_table(table, read_table(folder, table)) catch sheet.Damage(damage) {
       fail incomplete(name, damage.message())
     }
   }

@@ -22,29 +22,69 @@ pub fn Damage.message(self) -> Text {
 
 pub type Line = cells(List<Text>) | unreadable(reason: Text)
 
-// Passes on each line below the header that isn't blank, with its number. Its cells are those of
-// `columns`, in that order and trimmed.
-pub fn each_line<E>(bytes: [u8], columns: [Text], handle: fn(Int, Line) fails E) {
-  if bytes.is_empty() { fail Damage.empty }
-  whole_lines = bytes.strip_suffix("\n") else fail Damage.unfinished_line
-  var header: Header? = none, number = 0
-  for text in (whole_lines.strip_prefix("\u{feff}") else whole_lines).split('\n') {
-    number += 1
-    if text.trim().is_empty() { continue }
-    line = split_line(text.strip_suffix("\r") else text)
-    if header is some(known) {
-      handle(number, known.select(line))
-    } else {
-      header = read_header(line, columns)
-    }
+// A file whose header has been read. `header_at` is the header's position in `lines`.
+pub type Sheet { header: Header, pub readonly lines: List<[u8]>, pub readonly header_at: Size }
+
+// Fails with a `Damage` if the file as a whole can't be used.
+pub fn open(bytes: [u8], columns: [Text]) -> Sheet {
+  // A file that ends mid-line is refused.
+  claim if succeeds { bytes.ends_with("\n") }
+
+  // The sheet has all of the file's lines, and only blank ones are above its header.
+  claim if succeeds {
+    result.lines == (bytes.strip_prefix("\u{feff}") else bytes).lines()
+      and result.header_at < result.lines.size
+      and every at in 0..result.header_at { result.lines[at].trim().is_empty() }
   }
 
-  if header is none { fail Damage.empty }
+  // Each column is looked for under its own name.
+  claim if succeeds {
+    split_line(result.lines[result.header_at]) == :cells(result.header.names)
+      and result.header.locates(columns)
+  }
+
+  if bytes.is_empty() { fail Damage.empty }
+  if not bytes.ends_with("\n") { fail Damage.unfinished_line }
+  lines = (bytes.strip_prefix("\u{feff}") else bytes).lines()
+  header_at = lines.find_where(text => not text.trim().is_empty()) else fail Damage.empty
+  Sheet { header: read_header(split_line(lines[header_at]), columns), lines, header_at }
+}
+
+// Reads the line at a position. Its cells are those of the columns that were asked for, in that
+// order and trimmed.
+pub fn Sheet.line(self, at: Size) -> Line? {
+  // Only the header and blank lines are skipped.
+  claim (result is none) == (at <= @header_at or @lines[at].trim().is_empty())
+
+  // A line gives cells only if it parses, and has as many as the header.
+  claim if result is some(:cells(cells)) {
+    split_line(@lines[at]) is :cells(parsed)
+      and parsed.size == @header.names.size
+      and cells == @header.wanted.map(column => parsed[column])
+  }
+
+  if at <= @header_at or @lines[at].trim().is_empty() { return none }
+  @header.select(split_line(@lines[at]))
+}
+
+// Passes on each line below the header that isn't blank, with its number.
+pub fn each_line<E>(bytes: [u8], columns: [Text], handle: fn(Int, Line) fails E) {
+  opened = open(bytes, columns)
+  for at in 0..opened.lines.size {
+    if opened.line(at) is some(line) { handle(at + 1, line) }
+  }
 }
 
 // Each line is read as a file of its own. So an open quote can't swallow the lines below, and a
 // byte-order mark that's left where two files were joined doesn't become part of an id.
 fn split_line(bytes: [u8]) -> Line {
+  // A line parses only if it's UTF-8 and well-formed CSV, with no control character but a tab.
+  claim if result is :cells(_) {
+    bytes.utf8() is some(text)
+      and (every c in text.chars { Int(c) == 9 or 32 <= Int(c) < 127 or Int(c) >= 160 })
+      and csv.rows(text, ',') returns _
+  }
+
   text = bytes.utf8() else return :unreadable("the data isn't valid UTF-8")
 
   // A run of zeros left by a crash can cover several rows and still have the right commas.
@@ -59,14 +99,24 @@ fn is_control(c: Char) -> Bool { c != '\t' and c is '\u{0}'..='\u{1f}' | '\u{7f}
 // `wanted` has the position in `names` of each column that was asked for.
 type Header { names: List<Text>, wanted: List<Size> }
 
+spec fn Header.locates(self, columns: [Text]) -> Bool {
+  @wanted.size == columns.size and every at, position in @wanted {
+    @names.get(position) is some(name) and name.equals_no_case_ascii(columns[at])
+  }
+}
+
 fn read_header(line: Line, columns: [Text]) -> Header {
+  claim if succeeds { line == :cells(result.names) and result.locates(columns) }
+
   names = match line {
     :cells(cells) => cells
     :unreadable(reason) => fail Damage.unreadable_header(reason)
   }
 
   var wanted = List<Size>()
-  for column in columns {
+  for at, column in columns {
+    invariant Header { names, wanted }.locates(columns[..at])
+
     is_match = names.map(name => name.equals_no_case_ascii(column))
     if is_match.count(matches => matches) > 1 { fail Damage.repeated_column(column) }
     wanted.push(is_match.find(true) else fail Damage.missing_column(column))
