@@ -87,6 +87,20 @@ spec fn is_export_whole(accepted: Roster) -> Bool {
     }
 }
 
+// The reports that are saved begin with the lists of tonight's problems, and nothing is accepted
+// until they have been saved.
+claim before store.Store.save_reports(kept, files) {
+  last read_export returned tonight
+    and last reconcile.next_roster(accepted, reconciled) returned next
+    and identical((accepted, reconciled), (kept.accepted.roster, tonight))
+    and last problems.find(was, given, now) returned found
+    and identical((was, given, now), (accepted, tonight, next))
+    and last reports.problem_lists(_, found) returned lists
+    and lists.is_prefix_of(files)
+}
+
+claim before store.Store.commit(_, _, _) { last store.Store.save_reports returned _ }
+
 claim never uses files except [files.read, store.open, store.Store.commit, store.Store.save_reports]
 
 // Compares a night's roster export with the last accepted one, and writes ordered change files.
@@ -232,6 +246,15 @@ fn stop_for_confirmation(request: approval.Request) -> Stop {
 }
 
 fn run(options: Options) -> Exit {
+  // A run that ends well has saved its reports and any changes, and says whether it had problems.
+  claim if succeeds {
+    store.Store.save_reports returned _
+      and last changes.between returned made
+      and (made.is_empty() or store.Store.commit returned _)
+      and last problems.find returned found
+      and result == if found.is_empty() { :accepted } else { :held_back }
+  }
+
   kept = store.open(options.data.path())
   accepted = kept.accepted.roster
   limits = read_thresholds(options.data.path())

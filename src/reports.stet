@@ -12,12 +12,46 @@ const longest_plain_name = 100
 
 // Returns a list for the district, and one for each of `schools`, even if it has no problems.
 pub fn problem_lists(schools: [Text], problems: [Problem]) -> List<File> {
-  var by_office = Map<Text?, List<Problem>>()
-  by_office[none] = []
-  for school in schools { by_office[school] = [] }
-  for problem in problems { by_office.get_or_insert(problem.school, []).push(problem) }
+  // Those offices get a list, and so does any other that has a problem.
+  claim has_list(result, none, problems)
+  claim every school in schools { has_list(result, school, problems) }
+  claim every problem in problems { has_list(result, problem.school, problems) }
 
-  by_office.map((office, own) => File { name: list_name(office), text: problem_list(own) })
+  // No list shows an office another's problems.
+  claim every file in result {
+    any office: Text? { is_list_of(file, office, problems) }
+  }
+
+  by_office(schools, problems)
+    .map((office, own) => File { name: list_name(office), text: problem_list(own) })
+}
+
+spec fn is_list_of(file: File, office: Text?, problems: [Problem]) -> Bool {
+  file.name == list_name(office)
+    and file.text == problem_list(problems.filter(problem => problem.school == office))
+}
+
+spec fn has_list(files: [File], office: Text?, problems: [Problem]) -> Bool {
+  any file in files { is_list_of(file, office, problems) }
+}
+
+fn by_office(schools: [Text], problems: [Problem]) -> Map<Text?, List<Problem>> {
+  claim result.has(none) and every school in schools { result.has(school) }
+  claim every problem in problems { result.has(problem.school) }
+  claim every office, own in result { own == problems.filter(problem => problem.school == office) }
+
+  var lists = Map<Text?, List<Problem>>()
+  lists[none] = []
+  for school in schools { lists[school] = [] }
+  for at, problem in problems {
+    invariant every office: Text? {
+      (lists.get(office) else []) == problems[..at].filter(done => done.school == office)
+    }
+
+    lists.get_or_insert(problem.school, []).push(problem)
+  }
+
+  lists
 }
 
 pub const withdrawals_name = "withdrawals-to-confirm.csv"
