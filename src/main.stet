@@ -12,7 +12,7 @@ import ./export { Export, surely_lacks }
 import ./problems
 import ./reconcile
 import ./reports
-import ./roster { Key, Roster, Table }
+import ./roster { Key, Roster, Table, home_school }
 import ./sheet
 import ./store
 import ./thresholds { Thresholds }
@@ -58,6 +58,19 @@ claim before store.Store.commit(kept, next, _) {
     next.records.has(key)
       or any read_table(_, table) returned bytes { table == key.table and surely_lacks(bytes, key) }
   }
+}
+
+// Nor does a record leave a table in which its school has no row left, unless the operator named
+// that school.
+claim before store.Store.commit(kept, next, _) {
+  last cli.read<Options> returned options
+    and last read_export returned tonight
+    and every key, _ in kept.accepted.roster.records {
+      school = home_school(kept.accepted.roster, key)
+      next.records.has(key)
+        or options.allow_vanished.has(school)
+        or vanished.has_row_left(school, key.table, kept.accepted.roster, tonight)
+    }
 }
 
 // The changes have passed the thresholds that were read, or else the operator gave their code.

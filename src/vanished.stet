@@ -1,18 +1,132 @@
 // Recognizes a school that has dropped out of a table, as one does when an export ends early.
-import ./export { Export }
+import ./export { Export, Listing }
 import ./problems
-import ./roster { Roster, Table }
+import ./roster { Key, Roster, Table, home_school }
 
 // `missing` counts the school's accepted records that the table doesn't list under any school.
 pub data Vanished { school: Text, table: Table, missing: Int }
 
+spec fn is_row_of(
+  school: Text,
+  accepted: Roster,
+  export: Export,
+  key: Key,
+  listing: Listing,
+) -> Bool {
+  problems.office_for(accepted, export, key, listing.first.record) == school
+    or any rival in listing.rivals {
+      problems.office_for(accepted, export, key, rival.record) == school
+    }
+}
+
+pub spec fn has_row_left(school: Text, table: Table, accepted: Roster, export: Export) -> Bool {
+  any key, listing in export.listings {
+    key.table == table and is_row_of(school, accepted, export, key, listing)
+  }
+}
+
+spec fn has_lost_record(school: Text, table: Table, accepted: Roster, export: Export) -> Bool {
+  any key, _ in accepted.records {
+    key.table == table and not export.listings.has(key) and home_school(accepted, key) == school
+  }
+}
+
+spec fn is_gone(
+  school: Text,
+  table: Table,
+  accepted: Roster,
+  export: Export,
+  allowed: [Text],
+) -> Bool {
+  has_lost_record(school, table, accepted, export)
+    and not has_row_left(school, table, accepted, export)
+    and not allowed.has(school)
+}
+
 // Finds each school that has lost records from a table and has no row left in it, apart from the
 // schools in `allowed`.
 pub fn find(accepted: Roster, export: Export, allowed: [Text]) -> List<Vanished> {
+  // No school is blamed wrongly.
+  claim every gone in result { is_gone(gone.school, gone.table, accepted, export, allowed) }
+
+  // None is missed, unless the table has unreadable lines, which hold back its withdrawals anyway.
+  claim every table: Table {
+    export.unreadable.has(table) or names_all(result, table, accepted, export, allowed)
+  }
+
+  // So if none is found, every record that could be withdrawn has a row left from its school.
+  claim if result.is_empty() {
+    every key, _ in accepted.records {
+      school = home_school(accepted, key)
+      export.listings.has(key)
+        or export.unreadable.has(key.table)
+        or allowed.has(school)
+        or has_row_left(school, key.table, accepted, export)
+    }
+  }
+
   Table.all.flat_map(table => find_in(table, accepted, export, allowed))
 }
 
+spec fn names_all(
+  found: [Vanished],
+  table: Table,
+  accepted: Roster,
+  export: Export,
+  allowed: [Text],
+) -> Bool {
+  every school: Text {
+    if is_gone(school, table, accepted, export, allowed) {
+      any gone in found { gone.school == school and gone.table == table }
+    }
+  }
+}
+
 fn find_in(table: Table, accepted: Roster, export: Export, allowed: [Text]) -> List<Vanished> {
+  claim every gone in result { is_gone(gone.school, gone.table, accepted, export, allowed) }
+  claim export.unreadable.has(table) or names_all(result, table, accepted, export, allowed)
+
+  missing = gone_schools(table, accepted, export, allowed)
+
+  // If the unreadable lines could be all the missing rows, those are held back instead.
+  unreadable_count = export.unreadable.get(table)?.size else 0
+  if missing.values().sum() <= unreadable_count { return [] }
+
+  in_order(table, missing)
+}
+
+fn in_order(table: Table, missing: Map<Text, Int>) -> List<Vanished> {
+  claim every gone in result { gone.table == table and missing.has(gone.school) }
+  claim every school, _ in missing {
+    any gone in result { gone.school == school }
+  }
+
+  missing
+    .map((school, count) => Vanished { school, table, missing: count })
+    .sorted_by(gone => gone.school[..])
+}
+
+// Counts the missing records of each school that's gone from the table.
+fn gone_schools(table: Table, accepted: Roster, export: Export, allowed: [Text]) -> Map<Text, Int> {
+  claim every school: Text {
+    result.has(school) == is_gone(school, table, accepted, export, allowed)
+  }
+
+  claim every _, count in result { count > 0 }
+
+  var missing = count_missing(table, accepted, export)
+  missing.retain((school, _) => not allowed.has(school))
+  clear_listed(edit missing, table, accepted, export)
+  missing
+}
+
+fn count_missing(table: Table, accepted: Roster, export: Export) -> Map<Text, Int> {
+  claim every school: Text {
+    result.has(school) == has_lost_record(school, table, accepted, export)
+  }
+
+  claim every _, count in result { count > 0 }
+
   var missing = Map<Text, Int>()
   for key, _ in accepted.records {
     if key.table == table and not export.listings.has(key) {
@@ -20,25 +134,60 @@ fn find_in(table: Table, accepted: Roster, export: Export, allowed: [Text]) -> L
     }
   }
 
-  for school in allowed { missing.swap_remove(school) }
-  for key, listing in export.listings {
-    if key.table != table { continue }
-    if problems.office_for(accepted, export, key, listing.first.record) is some(school) {
-      missing.swap_remove(school)
-    }
+  missing
+}
 
-    for rival in listing.rivals {
-      if problems.office_for(accepted, export, key, rival.record) is some(school) {
-        missing.swap_remove(school)
+// Removes the schools that have a row left in the table.
+fn clear_listed(edit missing: Map<Text, Int>, table: Table, accepted: Roster, export: Export) {
+  claim every school: Text {
+    missing.get(school)
+      == if has_row_left(school, table, accepted, export) {
+        none
+      } else {
+        (old missing).get(school)
       }
-    }
   }
 
-  // If the unreadable lines could be all the missing rows, those are held back instead.
-  unreadable_count = export.unreadable.get(table)?.size else 0
-  if missing.values().sum() <= unreadable_count { return [] }
+  for key, listing in export.listings {
+    invariant every school, count in missing { (old missing).get(school) == count }
+    invariant every school, _ in old missing {
+      missing.has(school) or has_row_left(school, table, accepted, export)
+    }
 
-  missing
-    .map((school, count) => Vanished { school, table, missing: count })
-    .sorted_by(gone => gone.school[..])
+    invariant every school, _ in missing {
+      every done, own in export.listings {
+        _rest.has(done) or done.table != table or not is_row_of(school, accepted, export, done, own)
+      }
+    }
+
+    if key.table == table { clear_schools(edit missing, accepted, export, key, listing) }
+  }
+}
+
+// Removes the schools that the listing's rows belong to.
+fn clear_schools(
+  edit missing: Map<Text, Int>,
+  accepted: Roster,
+  export: Export,
+  key: Key,
+  listing: Listing,
+) {
+  claim every school: Text {
+    missing.get(school)
+      == if is_row_of(school, accepted, export, key, listing) {
+        none
+      } else {
+        (old missing).get(school)
+      }
+  }
+
+  if problems.office_for(accepted, export, key, listing.first.record) is some(school) {
+    missing.swap_remove(school)
+  }
+
+  for rival in listing.rivals {
+    if problems.office_for(accepted, export, key, rival.record) is some(school) {
+      missing.swap_remove(school)
+    }
+  }
 }
