@@ -1,6 +1,6 @@
 // Decides what the accepted set becomes after an export. To hold a record back is to leave it as it
 // was accepted, or to leave it out if it's new.
-import ./export { Export }
+import ./export { Export, Listing }
 import ./roster { Key, Roster }
 
 // A row is sound if it isn't broken, and the export has a sound row for all that it links to.
@@ -22,7 +22,17 @@ pub fn is_sound(export: Export, key: Key) -> Bool {
 
 // A record is in doubt if its row isn't sound. One without a row is in doubt if an unreadable line
 // may be its row, or if it depends on a record that's in doubt.
+pub spec fn in_doubt(accepted: Roster, export: Export, key: Key) -> Bool {
+  decreases Int(key.table)
+
+  if export.listings.has(key) { return not sound(export, key) }
+  accepted.records.get(key) is some(record)
+    and (export.unreadable.has(key.table)
+      or any link in record.links { in_doubt(accepted, export, link) })
+}
+
 pub fn is_in_doubt(accepted: Roster, export: Export, key: Key) -> Bool {
+  claim result == in_doubt(accepted, export, key)
   claim if export.listings.has(key) { result == not sound(export, key) }
   claim if not export.listings.has(key)
       and accepted.records.has(key)
@@ -33,6 +43,18 @@ pub fn is_in_doubt(accepted: Roster, export: Export, key: Key) -> Bool {
   if export.listings.has(key) { return not is_sound(export, key) }
   record = accepted.records.get(key) else return false
   export.unreadable.has(key.table) or record.links.any(link => is_in_doubt(accepted, export, link))
+}
+
+spec fn links_to(listing: Listing, key: Key) -> Bool {
+  any row in [listing.first] + listing.rivals { row.record.links.has(key) }
+}
+
+spec fn is_named_by_row(export: Export, key: Key) -> Bool {
+  any _, listing in export.listings { links_to(listing, key) }
+}
+
+spec fn is_parent(roster: Roster, key: Key) -> Bool {
+  any _, record in roster.records { record.links.has(key) }
 }
 
 pub fn next_roster(accepted: Roster, export: Export) -> Roster {
@@ -55,12 +77,26 @@ pub fn next_roster(accepted: Roster, export: Export) -> Roster {
     }
   }
 
+  // Nor is anything that depends on a record in doubt, or that a row still names.
+  claim every key, _ in accepted.records {
+    if in_doubt(accepted, export, key) or is_named_by_row(export, key) { result.records.has(key) }
+  }
+
+  // A record that's kept without a row stays as it was, and every other withdrawal goes ahead.
+  claim every key, record in result.records {
+    export.listings.has(key) or accepted.records.get(key) == record
+  }
+
+  claim has_reasons(result, accepted, export)
+
   var next = Roster.empty()
   for key, _ in export.listings {
     invariant is_on_course(next, accepted, export)
     invariant every done: Key {
       if sound(export, done) and not _rest.has(done) { next.records.has(done) }
     }
+
+    invariant every taken, _ in next.records { sound(export, taken) }
 
     if is_sound(export, key) { take_row(edit next, export, key) }
   }
@@ -79,6 +115,12 @@ pub fn next_roster(accepted: Roster, export: Export) -> Roster {
       }
     }
 
+    invariant every done, _ in accepted.records {
+      if not _rest.has(done) and in_doubt(accepted, export, done) { next.records.has(done) }
+    }
+
+    invariant has_reasons(next, accepted, export)
+
     if not next.records.has(key) and is_in_doubt(accepted, export, key) {
       keep(edit next, accepted, key)
     }
@@ -88,14 +130,42 @@ pub fn next_roster(accepted: Roster, export: Export) -> Roster {
   spec held = next
   for key, listing in export.listings {
     invariant has_only_kept(held, next, accepted)
-
-    if is_sound(export, key) { continue }
-    for row in listing.rows() {
-      for link in row.record.links { keep(edit next, accepted, link) }
+    invariant has_reasons(next, accepted, export)
+    invariant every done, own in export.listings {
+      _rest.has(done) or sound(export, done) or every named, _ in accepted.records {
+        if links_to(own, named) { next.records.has(named) }
+      }
     }
+
+    if not is_sound(export, key) { keep_named(edit next, accepted, listing) }
   }
 
   next
+}
+
+// Each record has a row, is in doubt, or is needed by a row or by another record.
+spec fn has_reasons(next: Roster, accepted: Roster, export: Export) -> Bool {
+  every key, _ in next.records {
+    export.listings.has(key)
+      or in_doubt(accepted, export, key)
+      or is_named_by_row(export, key)
+      or is_parent(next, key)
+  }
+}
+
+fn keep_named(edit next: Roster, accepted: Roster, listing: Listing) {
+  claim has_only_kept(old next, next, accepted)
+  claim every key, _ in accepted.records {
+    if links_to(listing, key) { next.records.has(key) }
+  }
+
+  claim every key, _ in next.records {
+    (old next).records.has(key) or links_to(listing, key) or is_parent(next, key)
+  }
+
+  for row in listing.rows() {
+    for link in row.record.links { keep(edit next, accepted, link) }
+  }
 }
 
 // Adds a sound row, after the rows that it links to.
@@ -114,12 +184,26 @@ fn take_row(edit next: Roster, export: Export, key: Key) {
 fn keep(edit next: Roster, accepted: Roster, key: Key) {
   claim if accepted.records.has(key) { next.records.has(key) }
   claim has_only_kept(old next, next, accepted)
+  claim every other, _ in next.records {
+    (old next).records.has(other) or other == key or is_parent(next, other)
+  }
 
   if next.records.has(key) { return }
   record = accepted.records.get(key) else return
-  for link in record.links { keep(edit next, accepted, link) }
+  for link in record.links {
+    invariant has_only_kept(old next, next, accepted)
+    invariant every other, _ in next.records {
+      (old next).records.has(other) or record.links.has(other) or is_parent(next, other)
+    }
 
+    keep(edit next, accepted, link)
+  }
+
+  spec parents = next
   next.put(key, record)
+  prove next.records.get(key) == record
+  prove every other, own in parents.records { next.records.get(other) == own }
+  prove every link in record.links { is_parent(next, link) }
 }
 
 spec fn has_only_taken(was: Roster, now: Roster, export: Export) -> Bool {
