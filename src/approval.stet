@@ -48,6 +48,11 @@ pub fn request(
       == every school: Text { not loses_too_many(school, accepted, changes, thresholds) }
   }
 
+  // The code that's shown is the one that lets them through.
+  claim if result is some(asked) {
+    asked.code == code_for(batch, changes) and confirmation != asked.code
+  }
+
   over = excesses(accepted, changes, thresholds)
   if over.is_empty() { return none }
 

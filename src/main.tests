@@ -17,6 +17,8 @@ const oak: List<Str> = [
   "enrollments E2,C1,P2",
 ]
 
+const oak_counts = "file,rows\nschools.csv,1\nclasses.csv,1\npupils.csv,2\nenrollments.csv,2\n"
+
 fn write_export(rows: [Str], folder: Str = "in") {
   for table in Table.all {
     write_file("{folder}/{table.file_name()}", file_of(table, rows))
@@ -124,10 +126,7 @@ test "the exporter's counts show a table that was cut between lines" with scenar
   after_night(oak, () => {
     expect night(oak, "--counts n.csv") == stopped(3, "nothing was accepted: n.csv: it's missing")
 
-    write_file(
-      "n.csv",
-      "file,rows\nschools.csv,1\nclasses.csv,1\npupils.csv,2\nenrollments.csv,2\n",
-    )
+    write_file("n.csv", oak_counts)
     expect night(oak[..5], "--counts n.csv")
       == stopped(3, "nothing was accepted: n.csv: it says enrollments.csv has 2 rows, but it has 1")
     expect night(oak, "--counts n.csv") == CommandResult { stdout: "no changes\n" }
@@ -361,6 +360,22 @@ test "an export that's cut at any byte withdraws nothing unasked" with scenarios
       write_file("in/{table.file_name()}", whole[..size])
       result = run_command("in data")
       expect result.exit_code is 3 | 4 or result.stdout.starts_with("no changes\nreports/")
+    }
+  })
+}
+
+test "with the exporter's counts, every cut stops the night, whatever else is allowed"
+    with scenarios {
+  table = each(Table.all)
+  whole = file_of(table, oak)
+  after_night(oak, () => {
+    set_thresholds("*,100%")
+    write_file("n.csv", oak_counts)
+    untouched = saved_files()
+    for size in 0..whole.size {
+      write_file("in/{table.file_name()}", whole[..size])
+      expect run_command("in data --counts n.csv --allow-vanished S1").exit_code == 3
+      expect saved_files() == untouched
     }
   })
 }

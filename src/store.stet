@@ -43,6 +43,20 @@ pub fn open(folder: Path) -> Store {
 
 // Accepts `roster`, and returns the name of the batch that holds `files`.
 pub fn Store.commit(self, take roster: Roster, files: [File]) -> Text {
+  // This roster is what's saved, under the next number, and only once every file has been written.
+  claim before save(folder, saved) {
+    folder == @folder
+      and saved.batch == @accepted.batch + 1
+      and identical(saved.roster, old roster)
+      and every file in files {
+        any io.save(_, contents, _) returned _ { contents == file.text.bytes }
+      }
+  }
+
+  // The batch comes into view only after that.
+  claim before publish(_, shown) { shown == @accepted.batch + 1 and save returned _ }
+  claim if succeeds { publish returned _ }
+
   number = @accepted.batch + 1
   name = batch_name(number)
   io.make_folders("{@folder}/.pending/{name}")
@@ -85,6 +99,10 @@ fn start_afresh(folder: Path) -> Accepted {
 }
 
 fn save(folder: Path, accepted: Accepted) {
+  claim if succeeds {
+    any io.save(_, contents, _) returned _ { contents == bytes.encode(accepted) }
+  }
+
   io.save("{folder}/accepted.bin", bytes.encode(accepted))
 }
 

@@ -25,6 +25,15 @@ pub data Thresholds { by_school: Map<Text, Threshold> = Map() }
 
 // Until somebody sets a threshold, every removal needs confirming.
 pub fn Thresholds.for_school(self, school: Text) -> Threshold {
+  claim result
+    == if @by_school.has(school) {
+      @by_school[school]
+    } else if @by_school.has("*") {
+      @by_school["*"]
+    } else {
+      :records(0)
+    }
+
   @by_school.get(school) else @by_school.get(other_schools) else :records(0)
 }
 
