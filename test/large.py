@@ -76,6 +76,26 @@ def load(database, batch, expected):
         assert set(database.execute(f"select * from {table}")) == set(rows), table
 
 
+def report(name):
+    with open(Path("data/reports", name), newline="", encoding="utf-8-sig") as file:
+        return [(row["file"], row["id"].lstrip("'")) for row in csv.DictReader(file)]
+
+
+def records_by_school(*districts):
+    """Returns the file and the id of each school's records."""
+    schools, records = {}, {}
+    for tables in districts:
+        for table, rows in tables.items():
+            for row in rows:
+                schools[row[0]] = row[0] if table == "schools" else schools[row[1]]
+                records.setdefault(schools[row[0]], set()).add((f"{table}.csv", row[0]))
+    return records
+
+
+def records(tables):
+    return {(f"{table}.csv", row[0]) for table, rows in tables.items() for row in rows}
+
+
 database = new_database()
 first, second = district(0), district(1)
 
@@ -92,9 +112,13 @@ assert len(run(3).stdout.splitlines()) == SCHOOLS - SCHOOLS // 2
 write_export({**second, "schools": [(school, "") for school, _ in second["schools"]]})
 assert run(1).stdout.startswith("no changes\n")
 assert len(os.listdir("data/reports")) == SCHOOLS + 1
+assert report("district.csv") == []
+for school, held in records_by_school(first, second).items():
+    assert sorted(report(f"school-{school}.csv")) == sorted(held), school
 
 write_export(second)
 code = run(4).stderr.split()[-1]
 assert os.listdir("data/changes") == ["000001"]
+assert sorted(report("withdrawals-to-confirm.csv")) == sorted(records(first) - records(second))
 run(0, "--confirm", code)
 load(database, "000002", second)
