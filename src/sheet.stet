@@ -90,8 +90,13 @@ fn split_line(bytes: [u8]) -> Line {
   // A run of zeros left by a crash can cover several rows and still have the right commas.
   if text.chars.any(is_control) { return :unreadable("it has a control character") }
 
-  rows = csv.rows(text, ',') catch e { return :unreadable("{e.kind.message()}") }
-  :cells(if rows.first() is some(row) { row.map(cell => "{unicode.trim(cell)}") } else { [] })
+  var rows = csv.rows(text, ',') catch e { return :unreadable("{e.kind.message()}") }
+  var cells = rows.pop() else []
+  for edit cell in cells {
+    if unicode.trim(cell).size < cell.size { cell = "{unicode.trim(cell)}" }
+  }
+
+  :cells(cells)
 }
 
 fn is_control(c: Char) -> Bool { c != '\t' and c is '\u{0}'..='\u{1f}' | '\u{7f}'..='\u{9f}' }
