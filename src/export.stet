@@ -79,12 +79,27 @@ pub fn Export.add_table(edit self, table: Table, bytes: [u8]) {
   for at in 0..file.lines.size {
     invariant @has_lines(table, file, at) and @extends(old self)
 
+    spec earlier = self
     line = file.line(at) else continue
-    @row_counts[Int(table)] += 1
-    match line {
-      :cells(cells) => @add_row(table, columns, at + 1, cells)
-      :unreadable(reason) => @add_unreadable(table, at + 1, reason)
-    }
+    @add_line(table, columns, at + 1, line)
+    proof keeps_lines(earlier, self, table, file, at)
+  }
+}
+
+// What's added to an export never hides a line that it had.
+proof fn keeps_lines(earlier: Export, later: Export, table: Table, file: Sheet, count: Int) {
+  require 0 <= count <= file.lines.size
+  require later.extends(earlier) and earlier.has_lines(table, file, count)
+  claim later.has_lines(table, file, count)
+}
+
+fn Export.add_line(edit self, table: Table, columns: [Text], number: Int, line: Line) {
+  claim @extends(old self) and @has_line(table, number, line)
+
+  @row_counts[Int(table)] += 1
+  match line {
+    :cells(cells) => @add_row(table, columns, number, cells)
+    :unreadable(reason) => @add_unreadable(table, number, reason)
   }
 }
 
