@@ -119,9 +119,7 @@ fn read_header(line: Line, columns: [Text]) -> Header {
   }
 
   var wanted = List<Size>()
-  for at, column in columns {
-    invariant Header { names, wanted }.locates(columns[..at])
-
+  for column in columns {
     is_match = names.map(name => name.equals_no_case_ascii(column))
     if is_match.count(matches => matches) > 1 { fail Damage.repeated_column(column) }
     wanted.push(is_match.find(true) else fail Damage.missing_column(column))
