@@ -43,7 +43,8 @@ SPEC.md is a short brief, so these were decided without the district.
 - In a report's name, a school's id is percent-encoded. In its cells, a ' comes before anything that a
   spreadsheet would run or convert. Change files have the values unaltered.
 - Batches may be removed from changes/ once they're loaded. The numbering carries on.
-- A run refuses a DATA folder whose accepted.bin is lost, can't be decoded or is older than a batch in
-  changes/. A second run on the same folder waits for the first.
+- A run refuses a DATA folder whose accepted.bin is lost, damaged or older than a batch in changes/.
+  One that has no checksum is read as it is, and gets one with the next batch.
+- A second run on the same folder waits for the first.
 - A batch that was accepted just before a crash appears in changes/ when the next run starts.
 - Exports carry no date, so an old one is taken as tonight's, subject to the thresholds.

@@ -1,4 +1,5 @@
 // These tests run the real main on a simulated machine.
+import bytes as encoding
 import codec
 import csv
 import sha256
@@ -85,6 +86,24 @@ test "an accepted set that's old, damaged or lost is refused" with scenarios {
 
     remove_file("data/accepted.bin")
     expect night(oak) == stopped(2, "data: it has changes/ or reports/, but no accepted.bin")
+  })
+}
+
+test "damage to any byte of the accepted set is noticed" with scenarios {
+  after_night(oak, () => {
+    whole = scenarios.read_file_bytes("data/accepted.bin") else panic("it was saved")
+    for at in 0..whole.size {
+      write_file("data/accepted.bin", concat([whole[..at], [whole[at] ^ 1], whole[at + 1..]]))
+      expect run_command("in data") == stopped(2, "data: accepted.bin is damaged")
+    }
+  })
+}
+
+test "an accepted set that was saved without a checksum is still read" with scenarios {
+  after_night(oak, () => {
+    accepted = store.Accepted { batch: 1, roster: samples.roster_of(oak) }
+    write_file("data/accepted.bin", encoding.encode(accepted))
+    expect night(oak) == CommandResult { stdout: "no changes\n" }
   })
 }
 

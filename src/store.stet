@@ -4,6 +4,7 @@
 // changes/. A crash before that save leaves nothing accepted, and after it the next run finishes
 // the rename. So a reader of changes/ only ever sees whole batches that were accepted.
 import bytes { Bytes }
+import crc
 import file_trees
 import io
 import system
@@ -86,7 +87,20 @@ fn load(folder: Path) -> Accepted {
     return start_afresh(folder)
   }
 
-  bytes.try_decode<Accepted>(saved) else fail StoreError.damaged
+  body = without_checksum(saved) else fail StoreError.damaged
+  bytes.try_decode<Accepted>(body) else fail StoreError.damaged
+}
+
+// A damaged id could still decode, and would then be withdrawn though it was never added. So the
+// file ends with a checksum and this mark, unless an earlier version saved it.
+const checksum_mark = "\u{0}crc32"
+
+fn trailer(body: [u8]) -> List<u8> { concat([crc.crc32(0, body).be_bytes(), checksum_mark]) }
+
+fn without_checksum(saved: [u8]) -> [u8]? {
+  if not saved.ends_with(checksum_mark) { return saved }
+  body = try saved.slice(0, saved.size - 4 - checksum_mark.size)
+  if saved.ends_with(trailer(body)) { body } else { none }
 }
 
 // Starting again after accepted.bin was lost would add every record a second time.
@@ -100,10 +114,12 @@ fn start_afresh(folder: Path) -> Accepted {
 
 fn save(folder: Path, accepted: Accepted) {
   claim if succeeds {
-    any io.save(_, contents, _) returned _ { contents == bytes.encode(accepted) }
+    any io.save(_, saved, _) returned _ { bytes.encode(accepted).is_prefix_of(saved) }
   }
 
-  io.save("{folder}/accepted.bin", bytes.encode(accepted))
+  var contents = bytes.encode(accepted)
+  contents.append(trailer(contents))
+  io.save("{folder}/accepted.bin", contents)
 }
 
 // Moves the accepted batch into view if it's still pending, and drops any that wasn't accepted.
