@@ -35,6 +35,11 @@ test "a line that can't be read isn't a withdrawal" {
   expect changes_for([school, class, line]).is_empty()
 }
 
+test "a row that a spreadsheet has squeezed into its first cell isn't a withdrawal" {
+  line = each(`pupils "P1,S1,Ann,Lee,3",,,,`, "pupils P1;S1;Ann;Lee;3,,,,", "pupils P,,,,")
+  expect changes_for([school, class, line]).is_empty()
+}
+
 test "an unreadable line doesn't hold back withdrawals above it" {
   expect changes_for([school, pupil, "pupils ???"]) == ["withdraw E1", "withdraw C1"]
 }
