@@ -32,9 +32,17 @@ pub fn Export.school_ids(self) -> List<Text> {
   @listings.filter_map((key, _) => if key.table == :schools { key.id } else { none })
 }
 
+// The id that a line can be trusted to have. Only a school's row may have nothing else.
+pub spec fn id_of(table: Table, line: Line) -> Text? {
+  :cells(cells) = line else return none
+  id = try cells.first()
+  has_more = any at in 1..cells.size { not cells[at].is_blank() }
+  if not id.is_blank() and (table == :schools or has_more) { id } else { none }
+}
+
 // A line is either listed under its id, or recorded as unreadable.
 pub spec fn Export.has_line(self, table: Table, number: Int, line: Line) -> Bool {
-  if line is :cells(cells) and cells.first() is some(id) and not id.is_blank() {
+  if id_of(table, line) is some(id) {
     @listings.has(Key { table, id })
   } else {
     @unreadable.get(table) is some(lines) and any bad in lines { bad.line == number }
@@ -58,9 +66,7 @@ pub spec fn Export.extends(self, earlier: Export) -> Bool {
 pub spec fn surely_lacks(bytes: [u8], key: Key) -> Bool {
   sheet.open(bytes, key.table.columns()) returns file and every at in 0..file.lines.size {
     file.line(at) returns _
-      and if file.line(at) is some(line) {
-        line is :cells(cells) and cells.first() is some(id) and not id.is_blank() and id != key.id
-      }
+      and if file.line(at) is some(line) { id_of(key.table, line) is some(id) and id != key.id }
   }
 }
 

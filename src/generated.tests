@@ -39,6 +39,7 @@ pub type Damage =
   | quote_cell(Position, Stray)
   | join_next
   | semicolons
+  | one_cell
   | header_before(is_upper: Bool)
 
 pub table Stray | text: Str {
@@ -145,6 +146,7 @@ fn damaged(kind: Kind, line: [u8], damage: Damage) -> List<u8> {
     }
     :join_next => line[..line.size - 1]
     :semicolons => line.replace(",", ";")
+    :one_cell => concat([cells.join(";"), ",".repeat(cells.size - 1), "\n"])
     :header_before(is_upper) => {
       header = model.header_of(kind.name)
       concat([if is_upper { header.upper_ascii() } else { "\u{feff}{header}" }, "\r\n", line])

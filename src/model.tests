@@ -57,6 +57,7 @@ fn readable_cells(table: Str, line: [u8]) -> List<Text>? {
   cells = (try split(text.trim_prefix("\u{feff}"))).map(cell => "{unicode.trim(cell)}")
   header = header_of(table).split(',').map(name => "{name}")
   if cells.size != header.size or cells[0].is_blank() { return none }
+  if table != "schools" and cells.count(cell => cell != "") == 1 { return none }
   if cells.map(cell => cell.lower_ascii()).sorted() == header.sorted() { none } else { cells }
 }
 
