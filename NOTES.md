@@ -27,8 +27,8 @@ SPEC.md is a short brief, so these were decided without the district.
 - Headers match in any case and order. Cells are trimmed, blank lines are skipped, and ids are
   compared exactly. A byte-order mark at the start of any line is dropped.
 - A line is unreadable if it has a misplaced quote, the wrong number of cells, a blank id, a control
-  character other than a tab or bytes that aren't UTF-8, or if it repeats the header. It goes on the
-  district's list.
+  character other than a tab or bytes that aren't UTF-8, or if it repeats the header. So is a
+  class, pupil or enrollment that has nothing but an id. It goes on the district's list.
 - Rows that repeat each other exactly count as one record, though each counts for `--counts`.
 - A pupil may be enrolled in another school's class. An enrollment counts toward its class's school.
 - A move to another school is a change, and doesn't count as a removal.

@@ -99,6 +99,11 @@ proof fn keeps_lines(earlier: Export, later: Export, table: Table, file: Sheet, 
   claim later.has_lines(table, file, count)
 }
 
+pub proof fn keeps_file(earlier: Export, later: Export, table: Table, bytes: [u8]) {
+  require later.extends(earlier)
+  claim if earlier.has_file(table, bytes) { later.has_file(table, bytes) }
+}
+
 fn Export.add_line(edit self, table: Table, columns: [Text], number: Int, line: Line) {
   claim @extends(old self) and @has_line(table, number, line)
 
@@ -120,6 +125,12 @@ fn Export.add_row(edit self, table: Table, columns: [Text], line: Int, cells: Li
   claim @extends(old self) and @has_line(table, line, :cells(cells))
 
   if cells[0].is_blank() { return @add_unreadable(table, line, "its id is blank") }
+
+  // Its one cell may be a whole row that wasn't split. A school's looks just like a blank name, and
+  // is caught when that school vanishes.
+  if table != :schools and cells[1..].all(cell => cell.is_blank()) {
+    return @add_unreadable(table, line, "it has nothing but an id")
+  }
 
   var blanks = List<Text>()
   for at, column in columns {

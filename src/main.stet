@@ -8,7 +8,7 @@ import ./approval
 import ./batch
 import ./changes { Action, Change }
 import ./counts
-import ./export { Export, surely_lacks }
+import ./export { Export, keeps_file, surely_lacks }
 import ./problems
 import ./reconcile
 import ./reports
@@ -174,8 +174,16 @@ fn read_export(folder: Path) -> Export {
 
     name = table.file_name()
     if not present.has(name) { fail incomplete(name, "it's missing") }
+
+    spec earlier = export
     export.add_table(table, read_table(folder, table)) catch sheet.Damage(damage) {
       fail incomplete(name, damage.message())
+    }
+
+    prove every done: Table, bytes: List<u8> {
+      if earlier.has_file(done, bytes) { export.has_file(done, bytes) }
+    } by {
+      keeps_file(earlier, export, done, bytes)
     }
   }
 
