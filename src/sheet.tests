@@ -37,6 +37,11 @@ test "files that were joined end to end make no false rows or ids" {
   expect lines_of("id,name\n{header}\n\u{feff}1,Ann\n") == ["2: it repeats the header", "3: 1|Ann"]
 }
 
+test "a second header isn't a row, whatever it calls the columns that are ignored" {
+  expect lines_of("id,name,note\nid,name,remark\n1,Ann,\n")
+    == ["2: it repeats the header", "3: 1|Ann"]
+}
+
 test "a line in another encoding is unreadable" {
   expect lines_of(concat(["id,name\n1,Zo", [0xeb], "\n2,Zoë\n"]))
     == ["2: the data isn't valid UTF-8", "3: 2|Zoë"]
