@@ -9,6 +9,7 @@ pub type Damage =
   | unreadable_header(reason: Text)
   | missing_column(name: Text)
   | repeated_column(name: Text)
+  | reordered_header
 
 pub fn Damage.message(self) -> Text {
   match self {
@@ -17,6 +18,7 @@ pub fn Damage.message(self) -> Text {
     :unreadable_header(reason) => "its header can't be read: {reason}"
     :missing_column(name) => "it has no column {name}"
     :repeated_column(name) => "it has more than one column {name}"
+    :reordered_header => "it has a second header, with the columns in another order"
   }
 }
 

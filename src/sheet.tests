@@ -33,13 +33,31 @@ test "every control character but a tab makes a line unreadable" {
 }
 
 test "files that were joined end to end make no false rows or ids" {
-  header = each("ID,Name", "name,id", "\u{feff}id,name", "\u{feff}\"id\",\"name\"")
+  header = each("ID,Name", "\u{feff}id,name", "\u{feff}\"id\",\"name\"")
   expect lines_of("id,name\n{header}\n\u{feff}1,Ann\n") == ["2: it repeats the header", "3: 1|Ann"]
 }
 
 test "a second header isn't a row, whatever it calls the columns that are ignored" {
   expect lines_of("id,name,note\nid,name,remark\n1,Ann,\n")
     == ["2: it repeats the header", "3: 1|Ann"]
+}
+
+// A header and one row, with the id, the name and an ignored column in any order.
+fn any_part(id: Str, name: Str) -> (Text, Text) {
+  order = each([0, 1, 2], [0, 2, 1], [1, 0, 2], [1, 2, 0], [2, 0, 1], [2, 1, 0])
+  names: List<Text> = [each("id", "ID"), "name", each("note", "remark")]
+  cells: List<Text> = [id, name, "x"]
+  (order.map(at => names[at]).join(","), order.map(at => cells[at]).join(","))
+}
+
+test "a joined file gives just what its parts would, or is refused if their orders differ" {
+  ((first, ann), (second, bo)) = (any_part("1", "Ann"), any_part("2", "Bo"))
+  joined = "{first}\n{ann}\n{second}\n{bo}\n"
+  if ann.replace("1", "2").replace("Ann", "Bo") == bo {
+    expect lines_of(joined) == ["2: 1|Ann", "3: it repeats the header", "4: 2|Bo"]
+  } else {
+    expect lines_of(joined) fails Damage.reordered_header
+  }
 }
 
 test "a line in another encoding is unreadable" {
