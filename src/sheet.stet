@@ -53,13 +53,15 @@ pub fn open(bytes: [u8], columns: [Text]) -> Sheet {
 }
 
 // Reads the line at a position. Its cells are those of the columns that were asked for, in that
-// order and trimmed.
+// order and trimmed. Fails with a `Damage` if the line shows that the file can't be used.
 pub fn Sheet.line(self, at: Size) -> Line? {
   // Only the header and blank lines are skipped.
-  claim (result is none) == (at <= @header_at or @lines[at].trim().is_empty())
+  claim if succeeds {
+    (result is none) == (at <= @header_at or @lines[at].trim().is_empty())
+  }
 
   // A line gives cells only if it parses, and has as many as the header.
-  claim if result is some(:cells(cells)) {
+  claim if succeeds and result is some(:cells(cells)) {
     split_line(@lines[at]) is :cells(parsed)
       and parsed.size == @header.names.size
       and cells == @header.wanted.map(column => parsed[column])
@@ -136,8 +138,13 @@ fn Header.select(self, line: Line) -> Line {
     return :unreadable("it has {cells.size.with_noun("cell", "cells")}, not {@names.size}")
   }
 
-  if @names.all(name => cells.any(cell => cell.equals_no_case_ascii(name))) {
+  if @wanted.all(at => cells[at].equals_no_case_ascii(@names[at])) {
     return :unreadable("it repeats the header")
+  }
+
+  // The rows below it would have their values in the wrong columns.
+  if @wanted.all(at => cells.any(cell => cell.equals_no_case_ascii(@names[at]))) {
+    fail Damage.reordered_header
   }
 
   :cells(@wanted.map(at => cells[at]))
