@@ -26,6 +26,16 @@ test "a damaged line costs only itself" {
   ]
 }
 
+test "a line of an address isn't a row, even if it has a row's commas" {
+  expect lines_of("id,name,address\n1,Oak,\"Oak School\n12 High St, Leeds, LS1\nUK\"\n2,Elm,\n")
+    == [
+      "2: a quote isn't closed",
+      "3: it's inside a quoted cell that has line breaks",
+      "4: an unquoted cell contains a quote",
+      "5: 2|Elm",
+    ]
+}
+
 test "every control character but a tab makes a line unreadable" {
   control = each("\u{1}", "\r", "\u{1f}", "\u{7f}", "\u{80}", "\u{85}", "\u{9f}")
   expect lines_of("id,name\n1{control},Ann\n2,B\to\u{a1}\n")
