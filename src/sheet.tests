@@ -99,3 +99,31 @@ test "every line that isn't blank is passed on once" (pieces: List<Piece>) {
   expect lines_of("id,name\n{body}").size
     == body.split('\n').list().count(line => not line.trim().is_empty())
 }
+
+table Phrase | text: Str {
+  word       | "a"
+  comma      | ","
+  quote      | "\""
+  lf         | "\n"
+  crlf       | "\r\n"
+  row        | "\n9,Zed,\n"
+}
+
+test "a well-formed file's rows are its one-line records, and nothing else" (
+  notes: List<List<Phrase>>,
+) {
+  var writer = csv.Writer.for_programs(','), expected = List<Text>()
+  writer.write_row(["id", "name", "note"])
+  for at, phrases in notes {
+    note = phrases.map(phrase => phrase.text).join("")
+    writer.write_row(["P{at}", "Ann", note])
+    if not note.has('\n') { expected.push("P{at}") }
+  }
+
+  var ids = List<Text>()
+  each_line(writer.take_text(), ["id", "name"], (_, line) => {
+    if line is :cells(cells) { ids.push(cells[0]) }
+  })
+
+  expect ids == expected
+}
