@@ -5,7 +5,8 @@ SPEC.md is a short brief, so these were decided without the district.
 
 - **What does the export look like?** Four CSV files with the columns in README.md, one row to a
   line. A line break inside quotes isn't supported, since two stray quotes could then hide every row
-  between them, and those rows would look withdrawn.
+  between them, and those rows would look withdrawn. Every line of such a row is unreadable, and counts
+  as a row for `--counts`.
 - **Does the exporter end its last line?** It has to. Nothing else tells "Smith" cut to "Smi" from a
   new name, so a file without a last line ending counts as cut short.
 - **How far should one unreadable line reach?** Its id and its school can't be trusted, so it holds

@@ -37,9 +37,10 @@ pub data Export { rows: List<Row>, unreadable: List<(Text, Int)> }
 pub fn read(files: Map<Text, List<u8>>) -> Export {
   var export = Export { rows: [], unreadable: [] }
   for table, bytes in files {
+    quoted = quoted_lines(bytes.lines().map(line => line.utf8_lossy()), 0)
     for at, line in bytes.lines() {
       if at == 0 or line.trim().is_empty() { continue }
-      if readable_cells(table, line) is some(cells) {
+      if not quoted.has(at) and readable_cells(table, line) is some(cells) {
         export.rows.push(Row { name: "{table} {cells[0]}", line: at + 1, cells })
       } else {
         export.unreadable.push((table, at + 1))
@@ -49,6 +50,19 @@ pub fn read(files: Map<Text, List<u8>>) -> Export {
 
   export
 }
+
+// The positions of the middle lines of each record that has line breaks, starting at `from`.
+fn quoted_lines(lines: [Text], from: Int) -> List<Int> {
+  unpaired = positions(from, lines.size).filter(at => lines[at].count("\"") % 2 == 1)
+  [first, last, ..] = unpaired else return []
+  if split(lines[first..last + 1].join("\n").trim_prefix("\u{feff}")) is none {
+    return quoted_lines(lines, last)
+  }
+
+  positions(first + 1, last) + quoted_lines(lines, last + 1)
+}
+
+fn positions(start: Int, end: Int) -> List<Int> { List.filled_by(end - start, at => start + at) }
 
 fn readable_cells(table: Str, line: [u8]) -> List<Text>? {
   text = try line.utf8()

@@ -24,8 +24,13 @@ pub fn Damage.message(self) -> Text {
 
 pub type Line = cells(List<Text>) | unreadable(reason: Text)
 
-// A file whose header has been read. `header_at` is the header's position in `lines`.
-pub type Sheet { header: Header, pub readonly lines: List<[u8]>, pub readonly header_at: Size }
+// A file whose header has been read. `header_at` and `quoted` are positions in `lines`.
+pub type Sheet {
+  header: Header,
+  pub readonly lines: List<[u8]>,
+  pub readonly header_at: Size,
+  quoted: Set<Size>,
+}
 
 // Fails with a `Damage` if the file as a whole can't be used.
 pub fn open(bytes: [u8], columns: [Text]) -> Sheet {
@@ -49,7 +54,32 @@ pub fn open(bytes: [u8], columns: [Text]) -> Sheet {
   if not bytes.ends_with("\n") { fail Damage.unfinished_line }
   lines = (bytes.strip_prefix("\u{feff}") else bytes).lines()
   header_at = lines.find_where(text => not text.trim().is_empty()) else fail Damage.empty
-  Sheet { header: read_header(split_line(lines[header_at]), columns), lines, header_at }
+  header = read_header(split_line(lines[header_at]), columns)
+  Sheet { header, quoted: quoted_lines(lines), lines, header_at }
+}
+
+// Finds the lines between one that opens a quoted cell and the one that closes it. They may look
+// like rows, and may even be rows if both quotes are strays, so they're neither read nor skipped.
+fn quoted_lines(lines: [[u8]]) -> Set<Size> {
+  var quoted = Set<Size>(), opening: Size? = none
+  for at, line in lines {
+    if line.count(byte => byte == '"') % 2 == 0 { continue }
+    if opening is some(first) and is_well_formed(lines[first..at + 1]) {
+      for inside in first + 1..at { quoted.add(inside) }
+      opening = none
+    } else {
+      opening = at
+    }
+  }
+
+  quoted
+}
+
+// Only the quotes matter here, so a stray CR or a bad byte counts as ordinary text.
+fn is_well_formed(lines: [[u8]]) -> Bool {
+  text = lines.map(line => line.utf8_lossy().replace("\r", " ")).join("\n")
+  _ = csv.rows(text, ',') catch _ { return false }
+  true
 }
 
 // Reads the line at a position. Its cells are those of the columns that were asked for, in that
@@ -68,6 +98,10 @@ pub fn Sheet.line(self, at: Size) -> Line? {
   }
 
   if at <= @header_at or @lines[at].trim().is_empty() { return none }
+  if @quoted.has(at) {
+    return :unreadable("it's inside a quoted cell that has line breaks")
+  }
+
   @header.select(split_line(@lines[at]))
 }
 

@@ -14,7 +14,7 @@ test "columns are found by name, and others are left out" {
 }
 
 test "a damaged line costs only itself" {
-  expect lines_of("id,name\n1,\"Ann\n2,Bo\n3,Cy\"\n4\n5,Lee, Di\nid,name\n6,E\u{0}d\n7,Flo\n") == [
+  expect lines_of("id,name\n1,\"Ann\n2,Bo\n3,C\"y\n4\n5,Lee, Di\nid,name\n6,E\u{0}d\n7,Flo\n") == [
     "2: a quote isn't closed",
     "3: 2|Bo",
     "4: an unquoted cell contains a quote",
@@ -34,6 +34,11 @@ test "a line of an address isn't a row, even if it has a row's commas" {
       "4: an unquoted cell contains a quote",
       "5: 2|Elm",
     ]
+}
+
+test "two stray quotes that pair up don't hide the rows between them" {
+  expect lines_of("id,name\n1,\"Ann\n2,Bo\n3,Cy\"\n")[1]
+    == "3: it's inside a quoted cell that has line breaks"
 }
 
 test "every control character but a tab makes a line unreadable" {
