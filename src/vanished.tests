@@ -45,6 +45,27 @@ test "a row is left even if an earlier one has its id" {
   expect gone_from([school, "schools S2,Elm", other, own, pupil, enrollment]).is_empty()
 }
 
+// S2's pupil takes a class in each school.
+const two_schools: List<Str> = [
+  school,
+  "schools S2,Elm",
+  "classes C2,S2,Art",
+  "pupils P2,S2,Bo,Ito,4",
+]
+
+// Looks at an export that has these rows for S1, and has lost S2's enrollment.
+fn after_cut(rows: List<Str>) -> List<Vanished> {
+  accepted =
+    samples.roster_of(two_schools + [class, "enrollments E1,C1,P2", "enrollments E2,C2,P2"])
+  find(accepted, export_of(two_schools + rows), [])
+}
+
+test "one school's broken row doesn't hide that another's enrollments have vanished" {
+  gone = [Vanished { school: "S2", table: :enrollments, missing: 1 }]
+  expect after_cut([class, "enrollments E1,,P2", "enrollments E3,C1,P2"]) == gone
+  expect after_cut(["classes C1,S2,Art", class, "enrollments E1,C1,P2"]) == gone
+}
+
 test "a held enrollment that has moved with its class is missing from its new school" {
   export = export_of([school, "schools S2,Elm", "classes C1,S2,Art", "pupils P1,S1,,Lee,3"])
   expect find(one_school(), export, ["S1"]).is_empty()
