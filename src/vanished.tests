@@ -66,6 +66,30 @@ test "one school's broken row doesn't hide that another's enrollments have vanis
   expect after_cut(["classes C1,S2,Art", class, "enrollments E1,C1,P2"]) == gone
 }
 
+test "however a class and its enrollment are broken, the same school has vanished" {
+  broken = each("classes C1,S2,", "classes C1,S9,Art", "classes C1,,Art")
+  classes: List<Str> = match each(0..6) {
+    0 => [class]
+    1 => [broken]
+    2 => [broken, class]
+    3 => [class, broken]
+    4 => ["classes C1,S2,Art", broken]
+    else => ["classes C3,S1,Art"]
+  }
+
+  link = each("C1", "C9", "")
+  enrollments: List<Text> = ["enrollments E1,{link},P2", "enrollments E3,{link},P2"]
+  expect after_cut(classes + enrollments.map(row => row[..]))
+    == [Vanished { school: "S2", table: :enrollments, missing: 1 }]
+}
+
+test "the order of the rows doesn't matter" (added: List<generated.Sample>) {
+  accepted = samples.roster_of(generated.district.map(row => row[..]))
+  edits = added.map(sample => generated.Edit.repeat(sample))
+  expect find(accepted, export_from(generated.files([], edits)), [])
+    == find(accepted, export_from(generated.files([], edits.reversed())), [])
+}
+
 test "a held enrollment that has moved with its class is missing from its new school" {
   export = export_of([school, "schools S2,Elm", "classes C1,S2,Art", "pupils P1,S1,,Lee,3"])
   expect find(one_school(), export, ["S1"]).is_empty()
