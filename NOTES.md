@@ -35,8 +35,10 @@ SPEC.md is a short brief, so these were decided without the district.
 - A move to another school is a change, and doesn't count as a removal.
 - A row belongs to the school that its links lead to, through the export or else the accepted set. An
   enrollment's class is tried before its pupil, and then the links that the record was accepted with.
-  That school's office gets its problems, and the row, even if it's held, shows that the school hasn't
-  vanished. If the links lead to no school, the problems go to the district.
+  That school's office gets its problems. If the links lead to no school, they go to the district.
+- A row, even if it's held, shows that its school hasn't vanished. For that, an enrollment's pupil
+  doesn't count, a held class stays in the school that it had, and a new class whose rows disagree is in
+  none. An enrollment with no class to go by counts for the school that it had, if any.
 - A school hasn't vanished if the table's unreadable lines could be all the missing rows of such
   schools. Those records are held instead.
 - A code that isn't needed is ignored, and so is `--allow-vanished` for a school that hasn't vanished.

@@ -204,12 +204,26 @@ fn entry(name: Str, line: Text, cells: [Text]) -> List<Text> {
 
 // ## What stops a night
 
+// The first of these is the school that a row shows to be there.
+fn schools_shown(before: Records, export: Export, row: Row) -> List<Text> {
+  if table_of(row.name) != "enrollments" { return candidates(before, export, row.name, row.cells) }
+
+  class = "classes {row.cells[1]}"
+  after = after_night(before, export)
+  versions = Set.of(export.rows.filter(other => other.name == class).map(other => other.cells))
+  var found = List<Text>()
+  if after.has(class) { found.push(school_of(after, class)) }
+  if versions.keys() is [cells] { found += candidates(before, export, class, cells) }
+  if before.has(row.name) { found.push(school_of(before, row.name)) }
+  found
+}
+
 // Returns a table, a school and a count of its missing records, for each school that has vanished.
 pub fn vanished(before: Records, export: Export, allowed: [Text]) -> List<(Text, Text, Int)> {
   var found = List<(Text, Text, Int)>()
   for table in tables {
     rows = export.rows.filter(row => table_of(row.name) == table)
-    present = rows.flat_map(row => candidates(before, export, row.name, row.cells).first_items(1))
+    present = rows.flat_map(row => schools_shown(before, export, row).first_items(1))
     losers = before.keys()
       .filter(name => table_of(name) == table and not rows.any(row => row.name == name))
       .map(name => school_of(before, name))

@@ -1,10 +1,54 @@
 // Recognizes a school that has dropped out of a table, as one does when an export ends early.
 import ./export { Export, Listing }
 import ./problems
-import ./roster { Key, Roster, Table, home_school }
+import ./reconcile { sound }
+import ./roster { Key, Record, Roster, Table, home_school }
 
 // `missing` counts the school's accepted records that the table doesn't list under any school.
 pub data Vanished { school: Text, table: Table, missing: Int }
+
+// The school that a row shows to be still in its table. A guess would do for a problem's office,
+// but here it could hide that a school has vanished.
+fn school_of_row(accepted: Roster, export: Export, key: Key, record: Record) -> Text? {
+  claim if key.table != :enrollments {
+    result == problems.office_for(accepted, export, key, record)
+  } else if school_of_class(accepted, export, record.links[0]) is some(school) {
+    result == school
+  } else {
+    // Without a class to go by, an enrollment counts for no school but the one that it had.
+    result is none or (accepted.records.has(key) and result == home_school(accepted, key))
+  }
+
+  if key.table != :enrollments { return problems.office_for(accepted, export, key, record) }
+  if school_of_class(accepted, export, record.links[0]) is some(school) { return school }
+  if accepted.records.has(key) { accepted.school_of(key) } else { none }
+}
+
+fn school_of_class(accepted: Roster, export: Export, class: Key) -> Text? {
+  // A sound row says whose a class is, and no other row takes it from the school that it had.
+  claim if sound(export, class) {
+    result == problems.office_for(accepted, export, class, export.listings[class].first.record)
+  } else if accepted.records.has(class) {
+    result == home_school(accepted, class)
+  }
+
+  // A new class has a school only if its rows agree.
+  claim if not accepted.records.has(class) {
+    if export.listings.get(class) is some(own) and own.rivals.is_empty() {
+      result == problems.office_for(accepted, export, class, own.first.record)
+    } else {
+      result is none
+    }
+  }
+
+  if accepted.records.has(class) and not reconcile.is_sound(export, class) {
+    return accepted.school_of(class)
+  }
+
+  listing = try export.listings.get(class)
+  if not listing.rivals.is_empty() { return none }
+  problems.office_for(accepted, export, class, listing.first.record)
+}
 
 spec fn is_row_of(
   school: Text,
@@ -13,10 +57,8 @@ spec fn is_row_of(
   key: Key,
   listing: Listing,
 ) -> Bool {
-  problems.office_for(accepted, export, key, listing.first.record) == school
-    or any rival in listing.rivals {
-      problems.office_for(accepted, export, key, rival.record) == school
-    }
+  school_of_row(accepted, export, key, listing.first.record) == school
+    or any rival in listing.rivals { school_of_row(accepted, export, key, rival.record) == school }
 }
 
 pub spec fn has_row_left(school: Text, table: Table, accepted: Roster, export: Export) -> Bool {
@@ -181,12 +223,12 @@ fn clear_schools(
       }
   }
 
-  if problems.office_for(accepted, export, key, listing.first.record) is some(school) {
+  if school_of_row(accepted, export, key, listing.first.record) is some(school) {
     missing.swap_remove(school)
   }
 
   for rival in listing.rivals {
-    if problems.office_for(accepted, export, key, rival.record) is some(school) {
+    if school_of_row(accepted, export, key, rival.record) is some(school) {
       missing.swap_remove(school)
     }
   }
