@@ -84,6 +84,20 @@ test "rows below a second header aren't read by the first one's order" with scen
   })
 }
 
+test "an input is refused if it's in a folder that the run would remove" with scenarios {
+  (folder, is_export) =
+    (each("data/reports", "data/reports/in", "data/.pending"), each(true, false))
+  after_night(oak, () => {
+    write_export(oak, folder)
+    write_file("{folder}/n.csv", oak_counts)
+    untouched = saved_files()
+    result =
+      run_command(if is_export { "{folder} data" } else { "in data --counts {folder}/n.csv" })
+    expect saved_files() == untouched
+    expect result == stopped(2, "data: an input is in reports/ or .pending/, which a run replaces")
+  })
+}
+
 test "an accepted set that's old, damaged or lost is refused" with scenarios {
   after_night(oak, () => {
     backup = scenarios.read_file_bytes("data/accepted.bin") else panic("it was saved")
