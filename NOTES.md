@@ -48,6 +48,7 @@ SPEC.md is a short brief, so these were decided without the district.
 - Batches may be removed from changes/ once they're loaded. The numbering carries on.
 - A run refuses a DATA folder whose accepted.bin is lost, damaged or older than a batch in changes/.
   One that has no checksum is read as it is, and gets one with the next batch.
+- A run refuses an export or counts inside DATA's reports/ or .pending/, since it would remove them.
 - A second run on the same folder waits for the first.
 - A batch that was accepted just before a crash appears in changes/ when the next run starts.
 - Exports carry no date, so an old one is taken as tonight's, subject to the thresholds.

@@ -147,6 +147,14 @@ fn incomplete(file: Str, reason: Str) -> Stop {
   Stop { exit: :incomplete, message: "nothing was accepted: {file}: {reason}" }
 }
 
+fn check_place(input: cli.File, folder: Path) {
+  // A missing input is reported when it's read.
+  if not io.exists(input.path()) { return }
+  for replaced in store.replaced_folders(folder) {
+    if io.is_within(input.path(), replaced) { fail store.StoreError.holds_input }
+  }
+}
+
 fn read_table(folder: Path, table: Table) -> List<u8> { io.read("{folder}/{table.file_name()}") }
 
 fn read_export(folder: Path) -> Export {
@@ -275,6 +283,9 @@ fn run(options: Options) -> Exit {
       and last problems.find returned found
       and result == if found.is_empty() { :accepted } else { :held_back }
   }
+
+  check_place(options.export, options.data.path())
+  if options.counts is some(file) { check_place(file, options.data.path()) }
 
   kept = store.open(options.data.path())
   accepted = kept.accepted.roster

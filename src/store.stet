@@ -20,12 +20,16 @@ pub table StoreError | message: Str {
   damaged            | "accepted.bin is damaged"
   missing            | "it has changes/ or reports/, but no accepted.bin"
   outdated           | "changes/ has a batch that's newer than accepted.bin"
+  holds_input        | "an input is in reports/ or .pending/, which a run replaces"
 }
 
 // Other runs wait for as long as this is held.
 pub type Store { folder: Path, lock: io.Lock, pub readonly accepted: Accepted }
 
 pub fn batch_name(number: Int) -> Text { number.zero_pad(6) }
+
+// A run removes all that's in these.
+pub fn replaced_folders(folder: Path) -> List<Path> { ["{folder}/reports", "{folder}/.pending"] }
 
 // Creates the folder if it's new, and finishes what a crash interrupted.
 pub fn open(folder: Path) -> Store {
