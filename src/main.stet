@@ -155,7 +155,12 @@ fn check_place(input: cli.File, folder: Path) {
   }
 }
 
-fn read_table(folder: Path, table: Table) -> List<u8> { io.read("{folder}/{table.file_name()}") }
+fn read_table(folder: Path, table: Table) -> List<u8> {
+  // The bytes that the other claims speak of are all of a file's, as they were read.
+  claim if succeeds { last io.read(_, _) returned contents and result == contents }
+
+  io.read("{folder}/{table.file_name()}")
+}
 
 fn read_export(folder: Path) -> Export {
   // The export accounts for every line of every table's file.

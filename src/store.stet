@@ -33,6 +33,15 @@ pub fn replaced_folders(folder: Path) -> List<Path> { ["{folder}/reports", "{fol
 
 // Creates the folder if it's new, and finishes what a crash interrupted.
 pub fn open(folder: Path) -> Store {
+  // The accepted set is the one that was loaded, and it's loaded only once other runs are shut out.
+  claim before load(from) { from == folder and io.lock returned _ }
+  claim if succeeds {
+    last load returned loaded and identical(result.accepted, loaded)
+  }
+
+  // A batch that was left pending comes into view only if it's the one that was accepted.
+  claim before publish(_, shown) { last load returned loaded and shown == loaded.batch }
+
   io.make_folders(folder)
   lock = io.lock("{folder}/")
   accepted = load(folder)
@@ -87,6 +96,9 @@ pub fn Store.save_reports(self, files: [File]) {
 }
 
 fn load(folder: Path) -> Accepted {
+  // A set that can't be read is never taken for an empty one.
+  claim before start_afresh(_) { io.read failed io.Error { reason: :missing, .. } }
+
   saved = io.read("{folder}/accepted.bin") catch io.Error { reason: :missing, .. } {
     return start_afresh(folder)
   }
