@@ -148,8 +148,8 @@ fn incomplete(file: Str, reason: Str) -> Stop {
 }
 
 fn check_place(input: cli.File, folder: Path) {
-  // A missing input is reported when it's read.
-  if not io.exists(input.path()) { return }
+  // A pipe is in no folder, and a missing input is reported when it's read.
+  if io.stat(input.path())?.kind is not some(:file | :folder) { return }
   for replaced in store.replaced_folders(folder) {
     if io.is_within(input.path(), replaced) { fail store.StoreError.holds_input }
   }
