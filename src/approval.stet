@@ -40,24 +40,24 @@ pub fn request(
   batch: Int,
   changes: [Change],
   thresholds: Thresholds,
-  confirmation: Text?,
+  confirmations: [Text],
 ) -> Request? {
   // Without the code, the changes go ahead just when no school loses more than its threshold.
-  claim if confirmation != code_for(batch, changes) {
+  claim if not confirmations.has(code_for(batch, changes)) {
     (result is none)
       == every school: Text { not loses_too_many(school, accepted, changes, thresholds) }
   }
 
   // The code that's shown is the one that lets them through.
   claim if result is some(asked) {
-    asked.code == code_for(batch, changes) and confirmation != asked.code
+    asked.code == code_for(batch, changes) and not confirmations.has(asked.code)
   }
 
   over = excesses(accepted, changes, thresholds)
   if over.is_empty() { return none }
 
   code = code_for(batch, changes)
-  if confirmation == code { none } else { Request { excesses: over, code } }
+  if confirmations.has(code) { none } else { Request { excesses: over, code } }
 }
 
 fn excesses(accepted: Roster, changes: [Change], thresholds: Thresholds) -> List<Excess> {

@@ -13,10 +13,10 @@ const rows: List<Str> = [
 ]
 
 // Asks to withdraw these ids, with a threshold of 1 for S1 and 49% for S2.
-fn asking(ids: [Str], batch: Int = 1, confirmation: Text? = none) -> Request? {
+fn asking(ids: [Str], batch: Int = 1, codes: List<Text> = []) -> Request? {
   after = roster_of(rows.filter(row => not ids.any(id => row.contains(" {id},"))))
   set = thresholds.parse("school_id,threshold\nS1,1\nS2,49%\n")
-  request(roster_of(rows), batch, diff.between(roster_of(rows), after), set, confirmation)
+  request(roster_of(rows), batch, diff.between(roster_of(rows), after), set, codes)
 }
 
 test "each school is held to its own threshold, and an enrollment counts toward its class's" {
@@ -29,10 +29,10 @@ test "each school is held to its own threshold, and an enrollment counts toward 
 
 test "a code confirms only the withdrawals that it was shown with, and only once" {
   code = asking(["P2", "P3"])?.code else panic("that's over the threshold")
-  expect asking(["P2", "P3"], confirmation: code) is none
-  expect asking(["P2", "P3", "E1"], confirmation: code) is not none
-  expect asking(["P2", "P3"], batch: 2, confirmation: code) is not none
-  expect asking(["P2", "P3"], confirmation: "") is not none
+  expect asking(["P2", "P3"], codes: [code]) is none
+  expect asking(["P2", "P3", "E1"], codes: [code]) is not none
+  expect asking(["P2", "P3"], batch: 2, codes: [code]) is not none
+  expect asking(["P2", "P3"], codes: [""]) is not none
 }
 
 test "no two sets of withdrawals share a code, even if their ids run together or recur" {

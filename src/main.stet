@@ -78,9 +78,10 @@ claim before store.Store.commit(kept, _, _) {
   last cli.read<Options> returned options
     and last read_thresholds returned limits
     and last changes.between returned made
-    and last approval.request(accepted, number, checked, applied, code) returned none
+    and last approval.request(accepted, number, checked, applied, codes) returned none
     and identical((accepted, number), (kept.accepted.roster, kept.accepted.batch))
-    and identical((checked, applied, code), (made, limits, options.confirm))
+    and identical((checked, applied), (made, limits))
+    and codes == options.confirm
 }
 
 // Nothing is saved if a school that the operator didn't name has vanished from tonight's export, or
@@ -122,7 +123,7 @@ data Options {
   data: cli.File,  // the folder for the accepted set, the change files and the reports
   counts: cli.File?,  // the exporter's row counts, which the tables have to match
   allow_vanished: List<Text>,  // let this school drop out of the export, as when it closes
-  confirm: Text?,  // go ahead with the removals that an earlier run gave this code for
+  confirm: List<Text>,  // go ahead with the removals that an earlier run gave this code for
 }
 
 Options is cli.Cli {

@@ -207,6 +207,16 @@ test "removals above the threshold wait, with all else, until they're confirmed"
   })
 }
 
+test "every code counts, and those that fit nothing are ignored" with scenarios {
+  (first, last) = each(("--confirm no", ""), ("", "--confirm no"))
+  after_night(oak, () => {
+    set_thresholds("")
+    code = code_in(night(oak[..5]))
+    expect night(oak[..5], "{first} --confirm {code} {last}")
+      == CommandResult { stdout: "changes/000002: 0 to add, 0 to change, 1 to withdraw\n" }
+  })
+}
+
 test "allowing a school to vanish doesn't confirm its removals" with scenarios {
   after_night(oak, () => {
     asked = night([], "--allow-vanished S1")
