@@ -53,7 +53,7 @@ spec fn is_named_by_row(export: Export, key: Key) -> Bool {
   any _, listing in export.listings { links_to(listing, key) }
 }
 
-spec fn is_parent(roster: Roster, key: Key) -> Bool {
+pub spec fn is_parent(roster: Roster, key: Key) -> Bool {
   any _, record in roster.records { record.links.has(key) }
 }
 

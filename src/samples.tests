@@ -49,3 +49,26 @@ pub fn export_from(files: Map<Text, List<u8>>) -> Export {
   for table in Table.all { built.add_table(table, files[table.name]) }
   built
 }
+
+// Di is at Birch, and takes a class at Ash.
+pub const ash_and_birch: List<Str> = [
+  "schools A,Ash",
+  "schools B,Birch",
+  "classes CA,A,Art",
+  "classes CB,B,Band",
+  "pupils A1,A,Ann,Lee,3",
+  "pupils A2,A,Bo,Kim,3",
+  "pupils B1,B,Di,Fox,3",
+  "pupils B2,B,Ed,Roy,3",
+  "enrollments N1,CA,A1",
+  "enrollments N2,CA,B1",
+  "enrollments N3,CB,B2",
+]
+
+// Each edit is a row to add or replace, or else a name to drop, such as "pupils A1".
+pub fn edited(rows: [Str], edits: [Str]) -> List<Str> {
+  kept = rows.filter(row => not edits.any(other => other.cut(',').0 == row.cut(',').0))
+  (kept + edits.filter(row => row.has(','))).sorted_by(
+    row => Int(Table.from_name(row.cut(' ').0) else panic("there's no such table"))
+  )
+}

@@ -1,0 +1,80 @@
+// Sets aside the changes that wait for a school's confirmation, so that the others can go ahead.
+// Throughout, `next` is what the accepted set would become if nothing waited, and `schools` are the
+// ones that wait.
+import ./reconcile { is_parent }
+import ./roster { Key, Record, Roster, home_school }
+
+spec fn belongs_to(schools: Set<Text>, roster: Roster, key: Key) -> Bool {
+  roster.records.has(key) and schools.has(home_school(roster, key))
+}
+
+// A record's change is blocked if the record is or would be a waiting school's, or if its new row
+// links to a record whose change is blocked.
+spec fn blocked(accepted: Roster, next: Roster, schools: Set<Text>, key: Key) -> Bool {
+  decreases Int(key.table)
+
+  accepted.records.get(key) != next.records.get(key)
+    and (belongs_to(schools, accepted, key)
+      or belongs_to(schools, next, key)
+      or (next.records.get(key) is some(record)
+        and any link in record.links { blocked(accepted, next, schools, link) }))
+}
+
+fn is_blocked(accepted: Roster, next: Roster, schools: Set<Text>, key: Key) -> Bool {
+  claim result == blocked(accepted, next, schools, key)
+
+  if accepted.records.get(key) == next.records.get(key) { return false }
+  if accepted.records.has(key) and schools.has(accepted.school_of(key)) { return true }
+  record = next.records.get(key) else return false
+  schools.has(next.school_of(key))
+    or record.links.any(link => is_blocked(accepted, next, schools, link))
+}
+
+// The school has gained no record, lost none and had none altered.
+pub spec fn is_untouched(school: Text, before: Roster, after: Roster) -> Bool {
+  every key: Key {
+    was_own = before.records.has(key) and home_school(before, key) == school
+    is_own = after.records.has(key) and home_school(after, key) == school
+    was_own == is_own and if was_own { after.records.get(key) == before.records.get(key) }
+  }
+}
+
+// Returns what the accepted set becomes while `schools` wait.
+pub fn go_ahead(accepted: Roster, next: Roster, schools: Set<Text>) -> Roster {
+  // A blocked change waits, and so does the withdrawal of a record that's still linked to. Every
+  // other change goes ahead.
+  claim every key: Key {
+    waits = blocked(accepted, next, schools, key)
+      or (not next.records.has(key) and is_parent(result, key))
+    result.records.get(key) == if waits { accepted.records.get(key) } else { next.records.get(key) }
+  }
+
+  // A waiting school's records stay exactly as they were.
+  claim every school in schools { is_untouched(school, accepted, result) }
+
+  // Waiting never costs a record that would have stayed.
+  claim every key, _ in accepted.records {
+    if next.records.has(key) { result.records.has(key) }
+  }
+
+  var ahead = Roster.empty()
+  for key, _ in next.records { place(edit ahead, accepted, next, schools, key) }
+  for key, _ in accepted.records {
+    if not ahead.records.has(key) and is_blocked(accepted, next, schools, key) {
+      place(edit ahead, accepted, next, schools, key)
+    }
+  }
+
+  ahead
+}
+
+// Adds a record, unless its addition is blocked, after the records that it links to.
+fn place(edit ahead: Roster, accepted: Roster, next: Roster, schools: Set<Text>, key: Key) {
+  if ahead.records.has(key) { return }
+  is_current = next.records.has(key) and not is_blocked(accepted, next, schools, key)
+  source = if is_current { next } else { accepted }
+  record = source.records.get(key) else return
+  for link in record.links { place(edit ahead, accepted, next, schools, link) }
+
+  ahead.put(key, record)
+}
