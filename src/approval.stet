@@ -2,7 +2,7 @@
 import codec
 import sha256
 import ./changes { Change }
-import ./roster { Roster, home_school }
+import ./roster { Key, Roster, home_school }
 import ./thresholds { Threshold, Thresholds }
 
 // A school that would lose `removals` of its `held` records.
@@ -10,6 +10,12 @@ pub data Excess { school: Text, removals: Size, held: Size, threshold: Threshold
 
 // What the operator is asked to confirm, and the code that confirms it.
 pub data Request { excesses: List<Excess>, code: Text }
+
+// A school that waits, and its own code.
+pub data SchoolRequest { excess: Excess, code: Text }
+
+// A number of records for each school.
+pub type Tally = Map<Text, Size>
 
 spec fn removed_from(school: Text, accepted: Roster, changes: [Change]) -> Int {
   changes.count(
@@ -21,7 +27,7 @@ spec fn held_by(school: Text, accepted: Roster) -> Int {
   accepted.records.keys().count(key => home_school(accepted, key) == school)
 }
 
-spec fn loses_too_many(
+pub spec fn loses_too_many(
   school: Text,
   accepted: Roster,
   changes: [Change],
@@ -60,10 +66,54 @@ pub fn request(
   if confirmations.has(code) { none } else { Request { excesses: over, code } }
 }
 
+// Returns the schools that have to wait, by id. `withdrawn` counts what earlier batches withdrew.
+pub fn school_requests(
+  accepted: Roster,
+  withdrawn: Tally,
+  changes: [Change],
+  thresholds: Thresholds,
+  confirmations: [Text],
+) -> List<SchoolRequest> {
+  // A school waits just when it loses more than its threshold and its own code wasn't given.
+  claim every school: Text {
+    (any asked in result { asked.excess.school == school })
+      == (loses_too_many(school, accepted, changes, thresholds)
+        and not confirmations.has(own_code(school, accepted, withdrawn, changes)))
+  }
+
+  // The code that's shown is the one that lets it through.
+  claim every asked in result {
+    asked.code == own_code(asked.excess.school, accepted, withdrawn, changes)
+  }
+
+  leaving = group_withdrawals(accepted, changes)
+  var requests = List<SchoolRequest>()
+  for excess in excesses(accepted, changes, thresholds) {
+    code = school_code(excess.school, withdrawn, leaving[excess.school])
+    if not confirmations.has(code) { requests.push(SchoolRequest { excess, code }) }
+  }
+
+  requests
+}
+
+// Returns `withdrawn` as it is once `changes` have been written.
+pub fn tally_after(withdrawn: Tally, accepted: Roster, changes: [Change]) -> Tally {
+  claim every school: Text {
+    (result.get(school) else 0)
+      == (withdrawn.get(school) else 0) + removed_from(school, accepted, changes)
+  }
+
+  var total = count_removals(accepted, changes)
+  for school, earlier in withdrawn { total.get_or_insert(school, 0) += earlier }
+  total
+}
+
 fn excesses(accepted: Roster, changes: [Change], thresholds: Thresholds) -> List<Excess> {
   claim every excess in result { loses_too_many(excess.school, accepted, changes, thresholds) }
-  claim if result.is_empty() {
-    every school: Text { not loses_too_many(school, accepted, changes, thresholds) }
+  claim every school: Text {
+    if loses_too_many(school, accepted, changes, thresholds) {
+      any excess in result { excess.school == school }
+    }
   }
 
   holdings = count_holdings(accepted)
@@ -119,6 +169,45 @@ fn code_for(batch: Int, changes: [Change]) -> Text {
   for change in changes {
     if change.action == :withdraw { digest.add("{change.key.label()}\n") }
   }
+
+  codec.hex(digest.digest()[..8])
+}
+
+spec fn leaving_from(school: Text, accepted: Roster, changes: [Change]) -> [Key] {
+  changes
+    .filter(change => change.action == :withdraw and home_school(accepted, change.key) == school)
+    .map(change => change.key)
+}
+
+fn group_withdrawals(accepted: Roster, changes: [Change]) -> Map<Text, List<Key>> {
+  claim every school: Text {
+    (result.get(school) else []) == leaving_from(school, accepted, changes)
+  }
+
+  var leaving = Map<Text, List<Key>>()
+  for at, change in changes {
+    invariant every school: Text {
+      (leaving.get(school) else []) == leaving_from(school, accepted, changes[..at])
+    }
+
+    if change.action == :withdraw {
+      leaving.get_or_insert(accepted.school_of(change.key), []).push(change.key)
+    }
+  }
+
+  leaving
+}
+
+pub spec fn own_code(school: Text, accepted: Roster, withdrawn: Tally, changes: [Change]) -> Text {
+  school_code(school, withdrawn, leaving_from(school, accepted, changes))
+}
+
+// A school's tally grows whenever its own withdrawals are written, which ends its earlier codes.
+// Other schools' batches leave that alone, but may reorder the accepted set, hence the sort.
+fn school_code(school: Text, withdrawn: Tally, leaving: [Key]) -> Text {
+  var digest = sha256.Sha256.new()
+  digest.add("school {school}\n{withdrawn.get(school) else 0}\n")
+  for label in leaving.map(key => key.label()).sorted() { digest.add("{label}\n") }
 
   codec.hex(digest.digest()[..8])
 }

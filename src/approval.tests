@@ -12,11 +12,21 @@ const rows: List<Str> = [
   "enrollments E1,C2,P1",
 ]
 
-// Asks to withdraw these ids, with a threshold of 1 for S1 and 49% for S2.
-fn asking(ids: [Str], batch: Int = 1, codes: List<Text> = []) -> Request? {
+fn withdrawing(ids: [Str]) -> List<Change> {
   after = roster_of(rows.filter(row => not ids.any(id => row.contains(" {id},"))))
-  set = thresholds.parse("school_id,threshold\nS1,1\nS2,49%\n")
-  request(roster_of(rows), batch, diff.between(roster_of(rows), after), set, codes)
+  diff.between(roster_of(rows), after)
+}
+
+fn limits() -> Thresholds { thresholds.parse("school_id,threshold\nS1,1\nS2,49%\n") }
+
+fn asking(ids: [Str], batch: Int = 1, codes: List<Text> = []) -> Request? {
+  request(roster_of(rows), batch, withdrawing(ids), limits(), codes)
+}
+
+// Returns the code of each school that waits.
+fn asking_each(ids: [Str], withdrawn: Tally = Map(), codes: List<Text> = []) -> Map<Text, Text> {
+  requests = school_requests(roster_of(rows), withdrawn, withdrawing(ids), limits(), codes)
+  Map.of(requests, asked => (asked.excess.school, asked.code))
 }
 
 test "each school is held to its own threshold, and an enrollment counts toward its class's" {
@@ -49,8 +59,36 @@ test "no two sets of withdrawals share a code, even if their ids run together or
       }
 
       codes.add(code_for(batch, made))
+      for school in ["1", "11"] {
+        withdrawn: Tally = Map.of_pairs([("1", batch), ("11", batch)])
+        codes.add(school_code(school, withdrawn, made.map(change => change.key)))
+      }
     }
   }
 
-  expect codes.size == 2 << keys.size
+  expect codes.size == 6 << keys.size
+}
+
+test "a school's code confirms only that school, and exactly its withdrawals" {
+  both: List<Str> = ["P2", "P3", "C2", "E1"]
+  shown = asking_each(both)
+  expect shown.keys() == ["S1", "S2"]
+  expect asking_each(both, codes: [shown["S1"]]).keys() == ["S2"]
+  expect asking_each(both, codes: shown.values()).is_empty()
+  expect asking_each(["P2", "P3"], codes: [shown["S1"]]).is_empty()
+  expect asking_each(both + ["P1"], codes: shown.values()).keys() == ["S1"]
+}
+
+test "a school's code is ended by its own withdrawals, and not by another's" {
+  codes = asking_each(["P2", "P3"]).values()
+  others = tally_after(Map(), roster_of(rows), withdrawing(["E1"]))
+  expect asking_each(["P2", "P3"], others, codes).is_empty()
+
+  own = tally_after(others, roster_of(rows), withdrawing(["P2", "P3"]))
+  expect asking_each(["P2", "P3"], own, codes).keys() == ["S1"]
+}
+
+test "a school's code doesn't depend on the order of its withdrawals" {
+  keys = withdrawing(["P2", "P3"]).map(change => change.key)
+  expect school_code("S1", Map(), keys) == school_code("S1", Map(), keys.reversed())
 }

@@ -40,7 +40,7 @@ claim before read_export(folder) {
 
 // A run writes at most one batch. The roster that it saves is the one that tonight's export makes
 // of the accepted set, and its files hold the changes between the two.
-claim before store.Store.commit(kept, next, files) {
+claim before store.Store.commit(kept, next, _, files) {
   store.Store.commit never called
     and (any store.open(_) returned opened { identical(opened.accepted, kept.accepted) })
     and last read_export returned tonight
@@ -51,9 +51,17 @@ claim before store.Store.commit(kept, next, files) {
     and batch.files(made) returned files
 }
 
+// Every batch adds its withdrawals to the tally that the schools' codes depend on.
+claim before store.Store.commit(kept, _, withdrawn, _) {
+  last changes.between returned made
+    and last approval.tally_after(earlier, accepted, counted) returned total
+    and identical((earlier, accepted), (kept.accepted.withdrawn, kept.accepted.roster))
+    and identical((counted, total), (made, withdrawn))
+}
+
 // A row that fails to parse is never taken as a withdrawal: a record leaves the accepted set only
 // if the bytes of its table's file leave no doubt that it's gone.
-claim before store.Store.commit(kept, next, _) {
+claim before store.Store.commit(kept, next, _, _) {
   every key, _ in kept.accepted.roster.records {
     next.records.has(key)
       or any read_table(_, table) returned bytes { table == key.table and surely_lacks(bytes, key) }
@@ -62,7 +70,7 @@ claim before store.Store.commit(kept, next, _) {
 
 // Nor does a record leave a table in which its school has no row left, unless the operator named
 // that school.
-claim before store.Store.commit(kept, next, _) {
+claim before store.Store.commit(kept, next, _, _) {
   last cli.read<Options> returned options
     and last read_export returned tonight
     and every key, _ in kept.accepted.roster.records {
@@ -74,7 +82,7 @@ claim before store.Store.commit(kept, next, _) {
 }
 
 // The changes have passed the thresholds that were read, or else the operator gave their code.
-claim before store.Store.commit(kept, _, _) {
+claim before store.Store.commit(kept, _, _, _) {
   last cli.read<Options> returned options
     and last read_thresholds returned limits
     and last changes.between returned made
@@ -86,7 +94,7 @@ claim before store.Store.commit(kept, _, _) {
 
 // Nothing is saved if a school that the operator didn't name has vanished from tonight's export, or
 // if the export doesn't match the counts that the operator gave.
-claim before store.Store.commit(kept, _, _) { is_export_whole(kept.accepted.roster) }
+claim before store.Store.commit(kept, _, _, _) { is_export_whole(kept.accepted.roster) }
 claim before store.Store.save_reports(kept, _) { is_export_whole(kept.accepted.roster) }
 
 spec fn is_export_whole(accepted: Roster) -> Bool {
@@ -113,7 +121,7 @@ claim before store.Store.save_reports(kept, files) {
     and lists.is_prefix_of(files)
 }
 
-claim before store.Store.commit(_, _, _) { last store.Store.save_reports returned _ }
+claim before store.Store.commit(_, _, _, _) { last store.Store.save_reports returned _ }
 
 claim never uses files except [files.read, store.open, store.Store.commit, store.Store.save_reports]
 
@@ -319,7 +327,8 @@ fn run(options: Options) -> Exit {
   if made.is_empty() {
     print("no changes")
   } else {
-    name = kept.commit(next, batch.files(made))
+    withdrawn = approval.tally_after(kept.accepted.withdrawn, accepted, made)
+    name = kept.commit(next, withdrawn, batch.files(made))
     print("changes/{name}: {summary(made)}")
   }
 

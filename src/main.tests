@@ -131,6 +131,21 @@ test "an accepted set that was saved without a checksum is still read" with scen
   })
 }
 
+// What the version before --per-school saved after accepting `oak`, in base64.
+const oak_without_tally =
+  "gial+MWBtpJsgthdQ9FCUzHAtz+CJHPCqmBhQ09ha4LYXUPRQkMxwIrWgiRzwqqhAthdQ9FCUzHAtz9hQ0FydILY"
+    + "XUPRQlAxwIIOgiRzwqqhAthdQ9FCUzHAtz9jQ0FubkNMZWVBM4LYXUPRQlAywIIOgiRzwqqhAthdQ9FCUzHAtz9j"
+    + "QkJvQ0l0b0E0gthdQ9FCRTHAUKmCJHPCqqIC2F1D0UJDMcCK1kJQMcCCDmCC2F1D0UJFMsBQqYIkc8KqogLYXUPR"
+    + "QkMxwIrWQlAywIIOYAFfLYQ4AGNyYzMy"
+
+test "an accepted set that was saved without a tally of withdrawals is still read" with scenarios {
+  after_night(oak, () => {
+    write_file("data/accepted.bin", codec.from_base64(oak_without_tally) else panic("it's base64"))
+    expect night(oak[..5])
+      == CommandResult { stdout: "changes/000002: 0 to add, 0 to change, 1 to withdraw\n" }
+  })
+}
+
 test "each office gets its own problems, until they're mended" with scenarios {
   header = "\u{feff}file,line,id,details,problem\r\n"
   after_night(oak, () => {
