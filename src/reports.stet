@@ -3,9 +3,10 @@ import codec
 import csv
 import sha256
 import ./batch { File }
-import ./changes { Change }
+import ./changes { Action, Change }
 import ./problems { Problem }
 import ./roster { Roster }
+import ./waiting { Cause, Wait }
 
 // Well inside the 255 bytes that a file's name may have.
 const longest_plain_name = 100
@@ -73,12 +74,57 @@ pub fn withdrawal_list(accepted: Roster, changes: [Change]) -> File {
   File { name: withdrawals_name, text: finish(edit writer) }
 }
 
-// An id is data, and may have a slash in it or be of any length.
+// Returns a list for each school that has a record whose change waits. `next` is what the accepted
+// set would become if nothing waited.
+pub fn waiting_lists(accepted: Roster, next: Roster, waits: [Wait]) -> List<File> {
+  var writers = Map<Text, csv.Writer>()
+  for action in [Action.withdraw, :change, :add] {
+    source = if action == :withdraw { accepted } else { next }
+    for wait in waits {
+      if wait.change.action != action { continue }
+      (key, details) = (wait.change.key, details_by_name(source, wait.change))
+      row = [action.name, key.table.file_name(), key.id, details, reason_for(wait.cause)]
+      for school in wait.offices {
+        writers
+          .get_or_insert_by(school, () => new_sheet(["action", "file", "id", "details", "reason"]))
+          .write_row(row)
+      }
+    }
+  }
+
+  var lists = List<File>()
+  for school, edit writer in writers {
+    lists.push(File { name: waiting_name(school), text: finish(edit writer) })
+  }
+
+  lists
+}
+
+// An enrollment has no details of its own, so it goes by its pupil's and its class's names.
+fn details_by_name(source: Roster, change: Change) -> Text {
+  [class, pupil] = change.record.links else return describe(change.record.details)
+  "{describe(source.records[pupil].details[..2])} in {describe(source.records[class].details)}"
+}
+
+fn reason_for(cause: Cause) -> Text {
+  match cause {
+    :schools(schools) => schools.map(school => "school {school} waits for confirmation").join("; ")
+    :record(key) => "waits for {key.label()}"
+  }
+}
+
+pub fn waiting_name(school: Text) -> Text { school_file_name("waiting", school) }
+
 fn list_name(office: Text?) -> Text {
   school = office else return "district.csv"
+  school_file_name("school", school)
+}
+
+// An id is data, and may have a slash in it or be of any length.
+fn school_file_name(prefix: Str, school: Text) -> Text {
   encoded = school.percent_encode()
-  if encoded.size <= longest_plain_name { return "school-{encoded}.csv" }
-  "school-{encoded.first_bytes(longest_plain_name)}-{codec.hex(sha256.sha256(school))}.csv"
+  if encoded.size <= longest_plain_name { return "{prefix}-{encoded}.csv" }
+  "{prefix}-{encoded.first_bytes(longest_plain_name)}-{codec.hex(sha256.sha256(school))}.csv"
 }
 
 fn problem_list(problems: [Problem]) -> Text {

@@ -1,6 +1,7 @@
 // Sets aside the changes that wait for a school's confirmation, so that the others can go ahead.
 // Throughout, `next` is what the accepted set would become if nothing waited, and `schools` are the
 // ones that wait.
+import ./changes { Change }
 import ./reconcile { is_parent }
 import ./roster { Key, Record, Roster, home_school }
 
@@ -77,4 +78,51 @@ fn place(edit ahead: Roster, accepted: Roster, next: Roster, schools: Set<Text>,
   for link in record.links { place(edit ahead, accepted, next, schools, link) }
 
   ahead.put(key, record)
+}
+
+// A change waits for its own schools' confirmation, or else for another record's change.
+pub type Cause = schools(List<Text>) | record(Key)
+
+// `offices` has the record's school, or both of them if it moves.
+pub data Wait { change: Change, offices: List<Text>, cause: Cause }
+
+// Explains the changes in `wanted` that `ahead` leaves out. `wanted` leads from `accepted` to
+// `next`, and `ahead` is what `go_ahead` made of those.
+pub fn explain(
+  accepted: Roster,
+  next: Roster,
+  schools: Set<Text>,
+  ahead: Roster,
+  wanted: [Change],
+) -> List<Wait> {
+  left = wanted.filter(change => ahead.records.get(change.key) != next.records.get(change.key))
+
+  // Nothing in `next` links to a withdrawn record, so whatever still does is waiting too.
+  var child_of = Map<Key, Key>()
+  for change in left {
+    remaining = ahead.records.get(change.key) else continue
+    for link in remaining.links { child_of[link] = change.key }
+  }
+
+  left.map(change => {
+    offices = offices_of(accepted, next, change.key)
+    own = offices.filter(school => schools.has(school))
+    cause: Cause = if not own.is_empty() {
+      :schools(own)
+    } else if change.action == :withdraw {
+      :record(child_of[change.key])
+    } else {
+      parent = change.record.links.first_where(link => is_blocked(accepted, next, schools, link))
+      :record(parent else panic("nothing else makes an addition or a change wait"))
+    }
+
+    Wait { change, offices, cause }
+  })
+}
+
+fn offices_of(accepted: Roster, next: Roster, key: Key) -> List<Text> {
+  var offices = List<Text>()
+  if accepted.records.has(key) { offices.push(accepted.school_of(key)) }
+  if next.records.has(key) { offices.push_unique(next.school_of(key)) }
+  offices
 }
