@@ -4,8 +4,8 @@ import error
 import io
 import printf
 import system
-import ./approval
-import ./batch
+import ./approval { Excess, SchoolRequest }
+import ./batch { File }
 import ./changes { Action, Change }
 import ./counts
 import ./export { Export, keeps_file, surely_lacks }
@@ -17,6 +17,7 @@ import ./sheet
 import ./store
 import ./thresholds { Thresholds }
 import ./vanished { Vanished }
+import ./waiting
 
 // A run has one command line, one accepted set, one export and one set of thresholds, so the `last`
 // of each in the claims below is the only one. They come from the folders that the operator named.
@@ -39,16 +40,36 @@ claim before read_export(folder) {
 }
 
 // A run writes at most one batch. The roster that it saves is the one that tonight's export makes
-// of the accepted set, and its files hold the changes between the two.
+// of the accepted set, less what waits, and its files hold the changes between the two.
 claim before store.Store.commit(kept, next, _, files) {
   store.Store.commit never called
     and (any store.open(_) returned opened { identical(opened.accepted, kept.accepted) })
     and last read_export returned tonight
     and last reconcile.next_roster(accepted, given) returned reconciled
-    and identical((accepted, given, reconciled), (kept.accepted.roster, tonight, next))
+    and identical((accepted, given), (kept.accepted.roster, tonight))
+    and is_all_that_may_go(accepted, reconciled, next)
     and last changes.between(was, now) returned made
     and identical((was, now), (accepted, next))
     and batch.files(made) returned files
+}
+
+// Only --per-school sets anything aside, and only for the schools that are asked for their codes.
+spec fn is_all_that_may_go(accepted: Roster, reconciled: Roster, saved: Roster) -> Bool {
+  last cli.read<Options> returned options
+    and if options.per_school {
+      last approval.school_requests returned requests
+        and if requests.is_empty() {
+          identical(saved, reconciled)
+        } else {
+          last waiting.go_ahead(was, now, schools) returned ahead
+            and identical((was, now, ahead), (accepted, reconciled, saved))
+            and every school: Text {
+              schools.has(school) == any asked in requests { asked.excess.school == school }
+            }
+        }
+    } else {
+      identical(saved, reconciled)
+    }
 }
 
 // Every batch adds its withdrawals to the tally that the schools' codes depend on.
@@ -81,15 +102,39 @@ claim before store.Store.commit(kept, next, _, _) {
     }
 }
 
-// The changes have passed the thresholds that were read, or else the operator gave their code.
+// Without --per-school, the changes have passed the thresholds that were read, or else the operator
+// gave their code.
 claim before store.Store.commit(kept, _, _, _) {
   last cli.read<Options> returned options
-    and last read_thresholds returned limits
-    and last changes.between returned made
-    and last approval.request(accepted, number, checked, applied, codes) returned none
-    and identical((accepted, number), (kept.accepted.roster, kept.accepted.batch))
-    and identical((checked, applied), (made, limits))
-    and codes == options.confirm
+    and if not options.per_school {
+      last read_thresholds returned limits
+        and last changes.between returned made
+        and last approval.request(accepted, number, checked, applied, codes) returned none
+        and identical((accepted, number), (kept.accepted.roster, kept.accepted.batch))
+        and identical((checked, applied), (made, limits))
+        and codes == options.confirm
+    }
+}
+
+// With it, a school that the whole night would take over its threshold stays exactly as it was,
+// unless the operator gave its own code. No school loses a record that the whole night would keep.
+claim before store.Store.commit(kept, saved, _, _) {
+  last cli.read<Options> returned options
+    and if options.per_school {
+      (accepted, withdrawn) = (kept.accepted.roster, kept.accepted.withdrawn)
+      last read_thresholds returned limits
+        and last reconcile.next_roster returned next
+        and (every key, _ in accepted.records {
+          saved.records.has(key) or not next.records.has(key)
+        })
+        and any changes.between(was, now) returned wanted {
+          identical((was, now), (accepted, next)) and every school: Text {
+            not approval.loses_too_many(school, accepted, wanted, limits)
+              or options.confirm.has(approval.own_code(school, accepted, withdrawn, wanted))
+              or waiting.is_untouched(school, accepted, saved)
+          }
+        }
+    }
 }
 
 // Nothing is saved if a school that the operator didn't name has vanished from tonight's export, or
@@ -132,6 +177,7 @@ data Options {
   counts: cli.File?,  // the exporter's row counts, which the tables have to match
   allow_vanished: List<Text>,  // let this school drop out of the export, as when it closes
   confirm: List<Text>,  // go ahead with the removals that an earlier run gave this code for
+  per_school: Bool,  // let a school that's over its threshold wait, while the others go ahead
 }
 
 Options is cli.Cli {
@@ -147,6 +193,7 @@ table Exit    | code: u8 {
   failed      | 2
   incomplete  | 3
   unconfirmed | 4
+  waiting     | 5
 }
 
 // Ends a run early, with a message for its operator.
@@ -240,10 +287,8 @@ fn stop_for_vanished(schools: [Vanished]) -> Stop {
   Stop { exit: :incomplete, message }
 }
 
-fn summary(made: [Change]) -> Text {
-  Action.all
-    .map(action => "{made.count(change => change.action == action)} to {action.name}")
-    .join(", ")
+fn summary(actions: [Action]) -> Text {
+  Action.all.map(action => "{actions.count(other => other == action)} to {action.name}").join(", ")
 }
 
 fn read_thresholds(folder: Path) -> Thresholds {
@@ -275,27 +320,51 @@ fn warn_of_unknown_schools(limits: Thresholds, accepted: Roster, export: Export)
   }
 }
 
+fn print_excess(excess: Excess) {
+  print(
+    "school {excess.school} would lose {excess.removals} of its {excess.held} records, "
+      + "and its threshold is {excess.threshold.label()}"
+  )
+}
+
 fn stop_for_confirmation(request: approval.Request) -> Stop {
-  for excess in request.excesses {
-    print(
-      "school {excess.school} would lose {excess.removals} of its {excess.held} records, "
-        + "and its threshold is {excess.threshold.label()}"
-    )
-  }
+  for excess in request.excesses { print_excess(excess) }
 
   message = "nothing was accepted: check reports/{reports.withdrawals_name}, "
     + "and then run again with --confirm {request.code}"
   Stop { exit: :unconfirmed, message }
 }
 
+fn ask_for_code(request: SchoolRequest) {
+  school = request.excess.school
+  message = "school {school}: check reports/{reports.waiting_name(school)}, "
+    + "and then run again with --confirm {request.code}"
+  Log.line("roster: {system.unquoted_line(message)}")
+}
+
+// The reports go first, so that nothing is accepted without them.
+fn accept(kept: store.Store, lists: [File], take next: Roster, made: [Change]) {
+  kept.save_reports(lists)
+  if made.is_empty() { return print("no changes") }
+
+  withdrawn = approval.tally_after(kept.accepted.withdrawn, kept.accepted.roster, made)
+  name = kept.commit(next, withdrawn, batch.files(made))
+  print("changes/{name}: {summary(made.map(change => change.action))}")
+}
+
 fn run(options: Options) -> Exit {
-  // A run that ends well has saved its reports and any changes, and says whether it had problems.
+  // A run that ends well has saved its reports and any changes, and says whether a school waits, or
+  // else whether it had problems.
   claim if succeeds {
     store.Store.save_reports returned _
       and last changes.between returned made
       and (made.is_empty() or store.Store.commit returned _)
       and last problems.find returned found
-      and result == if found.is_empty() { :accepted } else { :held_back }
+      and if any approval.school_requests returned requests { not requests.is_empty() } {
+        result == :waiting
+      } else {
+        result == if found.is_empty() { :accepted } else { :held_back }
+      }
   }
 
   check_place(options.export, options.data.path())
@@ -312,29 +381,40 @@ fn run(options: Options) -> Exit {
   if not gone.is_empty() { fail stop_for_vanished(gone) }
 
   next = reconcile.next_roster(accepted, export)
-  made = changes.between(accepted, next)
+  wanted = changes.between(accepted, next)
   found = problems.find(accepted, export, next)
   lists = reports.problem_lists(export.school_ids(), found)
 
-  unconfirmed = approval.request(accepted, kept.accepted.batch, made, limits, options.confirm)
-  if unconfirmed is some(request) {
-    kept.save_reports(lists + [reports.withdrawal_list(accepted, made)])
-    fail stop_for_confirmation(request)
+  codes = options.confirm
+  var requests = List<SchoolRequest>()
+  if options.per_school {
+    requests = approval.school_requests(accepted, kept.accepted.withdrawn, wanted, limits, codes)
+  } else if approval.request(accepted, kept.accepted.batch, wanted, limits, codes) is some(asked) {
+    kept.save_reports(lists + [reports.withdrawal_list(accepted, wanted)])
+    fail stop_for_confirmation(asked)
   }
 
-  // The reports go first, so that nothing is accepted without them.
-  kept.save_reports(lists)
-  if made.is_empty() {
-    print("no changes")
+  if requests.is_empty() {
+    accept(kept, lists, next, wanted)
   } else {
-    withdrawn = approval.tally_after(kept.accepted.withdrawn, accepted, made)
-    name = kept.commit(next, withdrawn, batch.files(made))
-    print("changes/{name}: {summary(made)}")
+    schools = Set.of(requests.map(request => request.excess.school))
+    ahead = waiting.go_ahead(accepted, next, schools)
+    made = changes.between(accepted, ahead)
+    waits = waiting.explain(accepted, next, schools, ahead, wanted)
+
+    for request in requests { print_excess(request.excess) }
+    accept(kept, lists + reports.waiting_lists(accepted, next, waits), ahead, made)
+    print("waiting: {summary(waits.map(wait => wait.change.action))}")
   }
 
-  if found.is_empty() { return :accepted }
-  print("reports/: {found.size.with_noun("problem", "problems")}")
-  :held_back
+  if not found.is_empty() {
+    print("reports/: {found.size.with_noun("problem", "problems")}")
+  }
+
+  for request in requests { ask_for_code(request) }
+
+  if not requests.is_empty() { return :waiting }
+  if found.is_empty() { :accepted } else { :held_back }
 }
 
 fn print(line: Str) { Console.print(printf.replace_control_chars(line)) }

@@ -7,7 +7,7 @@ import shlex
 import server/scenarios { CommandResult, read_file, remove_file, run_command, write_file }
 import ./generated { district }
 import ./model
-import ./samples { file_of }
+import ./samples { ash_and_birch, edited, file_of }
 
 const oak: List<Str> = [
   "schools S1,Oak",
@@ -455,5 +455,98 @@ test "a threshold for an unknown school gets a warning" with scenarios {
       stdout: "no changes\n",
       stderr: "roster: thresholds.csv names an unknown school: S01\n",
     }
+  })
+}
+
+fn expect_output(result: CommandResult, exit_code: Int, lines: [Str]) {
+  expect result.stdout == "{lines.join("\n")}\n"
+  expect result.exit_code == exit_code
+}
+
+// Checks the wording of standard error, and returns each waiting school's code.
+fn school_codes(result: CommandResult) -> Map<Text, Text> {
+  var codes = Map<Text, Text>()
+  for line in result.stderr.lines() {
+    if line.starts_with("roster: thresholds.csv names an unknown school") { continue }
+    school = line.trim_prefix("roster: school ").cut_text(": check").0
+    codes[school] = line.last_bytes(16)
+    expect line
+      == "roster: school {school}: check reports/waiting-{school.percent_encode()}.csv, "
+        + "and then run again with --confirm {codes[school]}"
+  }
+
+  codes
+}
+
+test "a school waits for several nights while the others go ahead" with scenarios {
+  first = ash_and_birch[..8] + [
+    "pupils A3,A,Cy,Orr,4",
+    "pupils B3,B,Flo,Day,4",
+    "enrollments E1,CA,A1",
+    "enrollments E2,CA,A2",
+    "enrollments E3,CB,B1",
+    "enrollments E4,CB,B2",
+    "enrollments E5,CA,B3",
+  ]
+  scenarios.run(main, autostart: false, () => {
+    set_thresholds("A,20%\nB,2")
+    expect night(first, "--per-school")
+      == CommandResult { stdout: "changes/000001: 15 to add, 0 to change, 0 to withdraw\n" }
+
+    var rows = edited(first, ["pupils A2", "pupils B2", "enrollments E2", "enrollments E4"])
+    rows = edited(rows, ["pupils A1,A,Anne,Lee,3"])
+    rows += ["pupils A4,A,Gil,Poe,3", "pupils B4,B,Hal,Ng,3", "enrollments E6,CA,A4"]
+    second = night(rows, "--per-school")
+    expect school_codes(second).keys() == ["A"]
+    expect_output(second, 5, [
+      "school A would lose 2 of its 8 records, and its threshold is 20%",
+      "changes/000002: 1 to add, 0 to change, 2 to withdraw",
+      "waiting: 2 to add, 1 to change, 2 to withdraw",
+    ])
+
+    again = night(rows, "--per-school --confirm 0000000000000000 --confirm 1111111111111111")
+    expect again.stderr == second.stderr
+    expect_output(again, 5, [
+      "school A would lose 2 of its 8 records, and its threshold is 20%",
+      "no changes",
+      "waiting: 2 to add, 1 to change, 2 to withdraw",
+    ])
+
+    rows = edited(rows, ["pupils A3,B,Cy,Orr,4", "pupils B3", "enrollments E5"])
+    rows += ["enrollments E7,CB,A4", "enrollments E8,CB,B4"]
+    third = night(rows, "--per-school")
+    ash = "school A would lose 3 of its 8 records, and its threshold is 20%"
+    expect school_codes(third).keys() == ["A"]
+    expect_output(third, 5, [
+      ash,
+      "changes/000003: 1 to add, 0 to change, 0 to withdraw",
+      "waiting: 3 to add, 2 to change, 4 to withdraw",
+    ])
+
+    rows += ["schools C,Cedar", "pupils B5,B,Ivy,,3"]
+    whole = night(edited(rows, ["pupils B1", "enrollments E3"]))
+    birch = "school B would lose 3 of its 7 records, and its threshold is 2"
+    expect whole.stderr.contains("withdrawals-to-confirm.csv")
+    expect_output(whole, 4, [ash, birch])
+
+    fourth = run_command("in data --per-school")
+    expect school_codes(fourth).keys() == ["A", "B"]
+    expect_output(fourth, 5, [
+      ash,
+      birch,
+      "changes/000004: 1 to add, 0 to change, 0 to withdraw",
+      "waiting: 3 to add, 2 to change, 6 to withdraw",
+      "reports/: 1 problem",
+    ])
+
+    fifth = night(rows.filter(row => not row.contains(",CB,")), "--per-school")
+    expect fifth.stderr.contains("vanished")
+    expect_output(fifth, 3, ["school B has no rows left in enrollments.csv: 2 missing"])
+
+    sixth = night(rows + ["pupils A2,A,Bo,Kim,3", "enrollments E2,CA,A2"], "--per-school")
+    expect_output(sixth, 1, [
+      "changes/000005: 3 to add, 2 to change, 2 to withdraw",
+      "reports/: 1 problem",
+    ])
   })
 }
