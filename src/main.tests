@@ -550,3 +550,152 @@ test "a school waits for several nights while the others go ahead" with scenario
     ])
   })
 }
+
+// Runs `scene` once Ash and Birch have been accepted, with every removal needing a code.
+fn with_ash_and_birch(scene: fn()) {
+  after_night(ash_and_birch, () => {
+    set_thresholds("")
+    scene()
+  })
+}
+
+fn confirming(codes: [Text]) -> List<Text> { codes.map(code => "--confirm={code}") }
+
+fn per_school(rows: [Str], codes: List<Text> = []) -> CommandResult {
+  night(rows, "--per-school {confirming(codes).join(" ")}")
+}
+
+test "a school's code outlasts other schools' batches, and a new order of rows" with scenarios {
+  rows = edited(ash_and_birch, ["pupils A1", "pupils A2", "pupils A3,A,Cy,Orr,4", "enrollments N1"])
+  with_ash_and_birch(() => {
+    asked = per_school(rows)
+
+    // A2 is back for one night, whose batch puts it ahead of A1 in the accepted set.
+    expect per_school(rows + ["pupils A2,A,Bo,Kim,3", "enrollments N4,CB,A2"]).exit_code == 5
+    set_thresholds("B,1")
+    later = rows.reversed() + ["classes CX,A,Chess"]
+    expect per_school(later).stderr == asked.stderr
+    expect per_school(later, [code_in(asked)])
+      == CommandResult { stdout: "changes/000004: 2 to add, 0 to change, 3 to withdraw\n" }
+    expect read_file("data/reports/waiting-A.csv") is none
+  })
+}
+
+test "a school's code is spent, however its withdrawals were written" with scenarios {
+  way = each("own code", "district's code", "higher threshold")
+  rows = edited(ash_and_birch, ["pupils A2"])
+  with_ash_and_birch(() => {
+    code = code_in(per_school(rows))
+    if way == "higher threshold" { set_thresholds("A,1") }
+    written = match way {
+      "own code" => per_school(rows, [code])
+      "district's code" => night(rows, "--confirm {code_in(night(rows))}")
+      else => night(rows)
+    }
+
+    expect_output(written, 0, ["changes/000002: 0 to add, 0 to change, 1 to withdraw"])
+    set_thresholds("")
+    expect night(ash_and_birch).exit_code == 0
+    again = per_school(rows, [code])
+    expect again.exit_code == 5
+    expect per_school(rows, [code, code_in(again)]).exit_code == 0
+  })
+}
+
+test "a school's code stays spent if the school closes and opens again" with scenarios {
+  after_night(oak, () => {
+    closing = "--per-school --allow-vanished S1"
+    code = code_in(night([], closing))
+    expect night([], "{closing} --confirm {code}").exit_code == 0
+    expect night(oak).exit_code == 0
+    expect night([], "{closing} --confirm {code}").exit_code == 5
+  })
+}
+
+test "neither kind of code stands in for the other" with scenarios {
+  rows = edited(ash_and_birch, ["pupils A2"])
+  with_ash_and_birch(() => {
+    (whole, own) = (night(rows), per_school(rows))
+    expect (whole.exit_code, own.exit_code) == (4, 5)
+    expect per_school(rows, [code_in(whole)]) == own
+    expect read_file("data/reports/withdrawals-to-confirm.csv") is none
+    expect night(rows, "--confirm {code_in(own)}") == whole
+    expect read_file("data/reports/waiting-A.csv") is none
+  })
+}
+
+test "what's left of a school's confirmed withdrawals gets a new code" with scenarios {
+  rows = edited(ash_and_birch, ["pupils B1", "enrollments N2", "enrollments N3"])
+    + ["enrollments N4,CB,B2"]
+  with_ash_and_birch(() => {
+    codes = school_codes(per_school(rows))
+    expect_output(per_school(rows, [codes["B"]]), 5, [
+      "school A would lose 1 of its 6 records, and its threshold is 0",
+      "changes/000002: 1 to add, 0 to change, 1 to withdraw",
+      "waiting: 0 to add, 0 to change, 2 to withdraw",
+    ])
+
+    rest = per_school(rows, codes.values())
+    expect school_codes(rest).keys() == ["B"]
+    expect per_school(rows, [code_in(rest)])
+      == CommandResult { stdout: "changes/000004: 0 to add, 0 to change, 1 to withdraw\n" }
+  })
+}
+
+test "two schools that wait for each other go ahead once both codes are given" with scenarios {
+  rows = edited(ash_and_birch, [
+    "classes CA",
+    "classes CB",
+    "classes CX,A,Chess",
+    "classes CY,B,Yoga",
+    "enrollments N1,CY,A1",
+    "enrollments N2,CY,B1",
+    "enrollments N3,CX,B2",
+  ])
+  with_ash_and_birch(() => {
+    codes = school_codes(per_school(rows))
+    expect school_codes(per_school(rows, [codes["A"]])).values() == [codes["B"]]
+    expect school_codes(per_school(rows, [codes["B"]])).values() == [codes["A"]]
+    expect per_school(rows, codes.values())
+      == CommandResult { stdout: "changes/000004: 0 to add, 3 to change, 2 to withdraw\n" }
+  })
+}
+
+test "a school with a long id is shown its code, and its list's real name" with scenarios {
+  id = "é /".repeat(400)
+  (school, art, band) = ("schools {id},Oak", "classes C1,{id},Art", "classes C2,{id},Band")
+  after_night([school, art, band], () => {
+    set_thresholds("")
+    asked = per_school([school, art])
+    name = asked.stderr.cut_text(": check ").1 else panic("it's shown")
+    expect read_file("data/{name.cut(',').0}") is not none
+    expect per_school([school, art], [code_in(asked)]).exit_code == 0
+  })
+}
+
+test "whatever fails, a school goes on waiting, and another's code is spent once" with scenarios {
+  set_time_limit(120s)
+  birch_only = edited(ash_and_birch, ["enrollments N3", "enrollments N4,CB,B1"])
+  rows = edited(birch_only, ["pupils A2"])
+  with_ash_and_birch(() => {
+    codes = school_codes(per_school(rows))
+    _ = simulate(() => run_command("in data --per-school --confirm {codes["B"]}"))
+    expect school_codes(per_school(rows, [codes["B"]])).values() == [codes["A"]]
+    expect loaded() == records_of(birch_only.map(row => copy row))
+
+    expect night(ash_and_birch + ["enrollments N4,CB,B1"]).exit_code == 0
+    expect school_codes(per_school(rows, codes.values())).keys() == ["B"]
+  })
+}
+
+test "two schools that confirm at once act as if one went after the other" with scenarios {
+  set_time_limit(120s)
+  rows = edited(ash_and_birch, ["pupils A2", "enrollments N3", "enrollments N4,CB,B1"])
+  with_ash_and_birch(() => {
+    codes = school_codes(per_school(rows))
+    scenarios.check_concurrent(
+      "in data --per-school --confirm {codes["A"]}",
+      "in data --per-school --confirm {codes["B"]}",
+    )
+  })
+}
