@@ -94,6 +94,32 @@ pub fn Night.thresholds(self) -> List<(Text, Text)> {
   rows
 }
 
+// Edits seldom tie several schools together, so this draws every link of three schools' records. A
+// record is left out if it's none, or if what it links to is.
+pub data Layout { classes: [Pick?; 3], pupils: [(Pick, Bool)?; 3], enrollments: [(Pick, Pick)?; 5] }
+
+pub fn Layout.rows(self) -> List<Text> {
+  var rows = Set<Text>()
+  for id, drawn in @classes {
+    school = drawn else continue
+    rows.extend(["schools {Int(school)},Oak", "classes {id},{Int(school)},Art {id}"])
+  }
+
+  for id, drawn in @pupils {
+    (school, is_older) = drawn else continue
+    grade = if is_older { 4 } else { 3 }
+    rows.extend(["schools {Int(school)},Oak", "pupils {id},{Int(school)},Ann,Lee {id},{grade}"])
+  }
+
+  for id, drawn in @enrollments {
+    (class, pupil) = drawn else continue
+    if @classes[Int(class)] is none or @pupils[Int(pupil)] is none { continue }
+    rows.add("enrollments {id},{Int(class)},{Int(pupil)}")
+  }
+
+  rows.keys()
+}
+
 // Returns each table's file, from rows such as "pupils 0,0,Ann,Lee,3".
 pub fn files(rows: [Text], edits: [Edit] = []) -> Map<Text, List<u8>> {
   var lines = Kind.all.map(kind => rows.filter_map(row => line_for(kind, row)))

@@ -5,7 +5,7 @@ import csv
 import sha256
 import shlex
 import server/scenarios { CommandResult, read_file, remove_file, run_command, write_file }
-import ./generated { district }
+import ./generated { Pick, district }
 import ./model
 import ./samples { ash_and_birch, edited, file_of }
 
@@ -319,11 +319,12 @@ fn without_reports(files: Map<Text, List<u8>>) -> Map<Text, List<u8>> {
 // A report marks a cell that a spreadsheet would convert. No generated cell has a ' of its own.
 fn unmarked(cell: Str) -> Text { cell.trim_prefix("'") }
 
-fn list_name(office: Text?) -> Text {
-  school = office else return "district.csv"
+fn list_name(office: Text?) -> Text { school_file("school", office else return "district.csv") }
+
+fn school_file(prefix: Str, school: Str) -> Text {
   name = school.percent_encode()
   suffix = if name.size > 100 { "-{codec.hex(sha256.sha256(school))}" } else { "" }
-  "school-{name.first_bytes(100)}{suffix}.csv"
+  "{prefix}-{name.first_bytes(100)}{suffix}.csv"
 }
 
 // Checks that reports/ has just these lists, that each has just these entries, and that every entry
@@ -354,7 +355,7 @@ test "each night goes as a plain model expects" (nights: generated.Nights) with 
       gone = model.vanished(before, tonight, drawn.allowed())
       command += pass_vanished(command + ["--confirm={code}"], gone)
 
-      excesses = model.excesses(drawn.thresholds(), before, after)
+      excesses = model.excesses(drawn.thresholds(), before, after).values()
       withdrawals = model.withdrawals(before, after)
       lists = model.problem_lists(before, tonight)
       if pass_thresholds(command + ["--confirm={code}"], excesses, withdrawals) is some(shown) {
@@ -697,5 +698,100 @@ test "two schools that confirm at once act as if one went after the other" with 
       "in data --per-school --confirm {codes["A"]}",
       "in data --per-school --confirm {codes["B"]}",
     )
+  })
+}
+
+fn expect_waiting_list(school: Str, entries: [model.WaitingEntry]) {
+  rows = report_rows(school_file("waiting", school)).map(row => row.map(unmarked))
+  expect rows.size == entries.size
+  expect entries.all(entry => rows.any(row => {
+    row[..4] == entry.cells and entry.reasons.any(reason => row[4].contains(reason))
+  }))
+
+  // That's withdraw, change and then add.
+  expect rows.map(row => row[0]).reversed().is_sorted()
+}
+
+// Runs one export with --per-school until no school waits, and checks each run against the model.
+// The second run repeats the first, and each later one adds the code of a school that `order`
+// picks.
+fn confirm_one_by_one(files: Map<Text, List<u8>>, limits: [(Text, Text)], order: [Pick]) {
+  for table, bytes in files { write_file("in/{table}.csv", bytes) }
+  set_thresholds(limits.map(((id, limit)) => "{id},{limit}").join("\n"))
+  tonight = model.read(files)
+  var before = loaded()
+  whole = model.after_night(before, tonight)
+
+  var command: List<Text> = ["in", "data", "--per-school"]
+  var confirmed = Map<Text, Set<Text>>()
+  for round in 0..20 {
+    leaving = Map.of(model.withdrawals(before, whole), ((school, _, _)) => {
+      (school, Set.of(model.own_records(before, school).keys().filter(name => not whole.has(name))))
+    })
+
+    over = model.excesses(limits, before, whole).filter((id, _) => confirmed.get(id) != leaving[id])
+    split = model.set_aside(before, whole, over.keys())
+
+    command += pass_vanished(command, model.vanished(before, tonight, allowed_by(command)))
+    result = run_args(command)
+    after = loaded()
+    expect after == split.written
+    expect over.keys().all(id => model.own_records(after, id) == model.own_records(before, id))
+
+    (lists, waits) =
+      (model.problem_lists(before, tonight), model.waiting_lists(before, whole, split))
+    expect_reports(lists, waits.keys().map(school => school_file("waiting", school)))
+    for school, entries in waits { expect_waiting_list(school, entries) }
+
+    codes = school_codes(result)
+    expect codes.keys() == over.keys()
+    if over.is_empty() {
+      expect result.exit_code == if model.is_clean(tonight, whole) { 0 } else { 1 }
+      expect after == whole
+      return
+    }
+
+    lines = result.stdout.lines().map(line => copy line)
+    expect result.exit_code == 5 and lines[..over.size] == over.values()
+    expect lines[over.size].ends_with(
+      if after == before { "no changes" } else { ": {model.summary(before, after)}" }
+    )
+    expect lines[over.size + 1] == "waiting: {model.summary(after, whole)}"
+
+    before = after
+    if round == 0 { continue }
+    chosen = over.keys()[Int(order[round % order.size]) % over.size]
+    confirmed[chosen] = leaving[chosen]
+    command += confirming([codes[chosen]])
+  }
+
+  panic("the schools never stopped waiting")
+}
+
+fn allowed_by(command: [Text]) -> List<Text> {
+  command.filter_map(word => word.strip_prefix("--allow-vanished=").map(id => copy id))
+}
+
+test "damaged nights go school by school as a plain model expects" (
+  nights: generated.Nights,
+  order: [Pick; 3],
+) with scenarios {
+  set_time_limit(120s)
+  after_night(district.map(row => row[..]), () => {
+    for drawn in nights { confirm_one_by_one(drawn.files(), drawn.thresholds(), order) }
+  })
+}
+
+test "schools that share records go one by one as a plain model expects" (
+  layouts: [generated.Layout; 2],
+  is_lenient: [Bool; 3],
+  order: [Pick; 3],
+) with scenarios {
+  set_time_limit(120s)
+  limits = Pick.all.map(id => ("{Int(id)}", "{if is_lenient[Int(id)] { 50 } else { 0 }}%"))
+  after_night(district.map(row => row[..]), () => {
+    for layout in layouts {
+      confirm_one_by_one(generated.files(layout.rows()), limits, order)
+    }
   })
 }

@@ -247,8 +247,8 @@ pub fn withdrawals(before: Records, after: Records) -> List<(Text, Text, Text)> 
 
 // `thresholds` has the cells of thresholds.csv, such as ("*", "5%"). Returns the message for each
 // school that would lose too many records.
-pub fn excesses(thresholds: [(Text, Text)], before: Records, after: Records) -> List<Text> {
-  var messages = List<Text>()
+pub fn excesses(thresholds: [(Text, Text)], before: Records, after: Records) -> Map<Text, Text> {
+  var messages = Map<Text, Text>()
   for school in Set.of(before.keys().map(name => school_of(before, name))).keys().sorted() {
     own = before.keys().filter(name => school_of(before, name) == school)
     lost = own.count(name => not after.has(name))
@@ -263,14 +263,107 @@ pub fn excesses(thresholds: [(Text, Text)], before: Records, after: Records) -> 
     number = threshold.trim_suffix("%").to_int() else panic("the tests write good thresholds")
     most = if threshold.ends_with("%") { number * own.size / 100 } else { number }
     if lost > most {
-      messages.push(
-        "school {school} would lose {lost} of its {own.size} records, "
-          + "and its threshold is {threshold}"
-      )
+      messages[school] = "school {school} would lose {lost} of its {own.size} records, "
+        + "and its threshold is {threshold}"
     }
   }
 
   messages
+}
+
+// ## What waits
+
+pub fn own_records(records: Records, school: Text) -> Records {
+  records.filter((name, _) => school_of(records, name) == school)
+}
+
+// The action for each record that differs.
+fn actions(before: Records, after: Records) -> Map<Text, Text> {
+  var found = Map<Text, Text>()
+  for name, _ in before {
+    if not after.has(name) { found[name] = "withdraw" }
+  }
+
+  for name, cells in after {
+    if before.get(name) != cells {
+      found[name] = if before.has(name) { "change" } else { "add" }
+    }
+  }
+
+  found
+}
+
+pub fn summary(before: Records, after: Records) -> Text {
+  all = actions(before, after).values()
+  ["add", "change", "withdraw"].map(word => "{all.count(own => own == word)} to {word}").join(", ")
+}
+
+fn schools_of(before: Records, after: Records, name: Text) -> Set<Text> {
+  Set.of([before, after].filter(side => side.has(name)).map(side => school_of(side, name)))
+}
+
+// `reasons` has all that each waiting change could be said to wait for, such as "pupil P1".
+pub data Split { written: Records, reasons: Map<Text, List<Text>> }
+
+// Applies the three rules until nothing more waits. `after` is the night as if nothing waited.
+pub fn set_aside(before: Records, after: Records, schools: [Text]) -> Split {
+  var reasons = Map<Text, List<Text>>()
+  loop {
+    var written = after.filter((name, _) => not reasons.has(name))
+    for name, cells in before {
+      if reasons.has(name) { written[name] = cells }
+    }
+
+    var found = Map<Text, List<Text>>()
+    for name, action in actions(before, after) {
+      own = schools.filter(school => schools_of(before, after, name).has(school))
+      awaited = if not own.is_empty() {
+        own.map(school => "schools {school}")
+      } else if action == "withdraw" {
+        written.keys().filter(child => parents(child, written[child]).has(name))
+      } else {
+        parents(name, after[name]).filter(up => reasons.has(up))
+      }
+
+      if not awaited.is_empty() { found[name] = awaited.map(label) }
+    }
+
+    if found == reasons { return Split { written, reasons } }
+    reasons = found
+  }
+}
+
+fn label(name: Text) -> Text {
+  table = table_of(name)
+  "{if table == "classes" { "class" } else { table.trim_suffix("s") }}{name.trim_prefix(table)}"
+}
+
+// `cells` are the action, the file, the id and the details.
+pub data WaitingEntry { cells: List<Text>, reasons: List<Text> }
+
+pub fn waiting_lists(
+  before: Records,
+  after: Records,
+  night: Split,
+) -> Map<Text, List<WaitingEntry>> {
+  var lists = Map<Text, List<WaitingEntry>>()
+  for name, action in actions(before, after) {
+    reasons = night.reasons.get(name) else continue
+    side = if action == "withdraw" { before } else { after }
+    [file, _, id, plain] = entry(name, "", side[name]) else panic("an entry has four cells")
+    details = if parents(name, side[name]) is [class, pupil] {
+      "{side[pupil][2]} {side[pupil][3]} in {side[class][2]}"
+    } else {
+      copy plain
+    }
+
+    for school in schools_of(before, after, name) {
+      cells: List<Text> = [action, file, id, details]
+      lists.get_or_insert(school, []).push(WaitingEntry { cells, reasons })
+    }
+  }
+
+  lists
 }
 
 // ## The learning software
