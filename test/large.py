@@ -122,3 +122,25 @@ assert os.listdir("data/changes") == ["000001"]
 assert sorted(report("withdrawals-to-confirm.csv")) == sorted(records(first) - records(second))
 run(0, "--confirm", code)
 load(database, "000002", second)
+
+# Every other school waits through the next year's changes, and then they all confirm.
+third = district(2)
+waiting = sorted(f"S{s}" for s in range(0, SCHOOLS, 2))
+Path("data/thresholds.csv").write_text(
+    "school_id,threshold\n*,100%\n" + "".join(f"{school},5%\n" for school in waiting)
+)
+write_export(third)
+asked = run(5, "--per-school").stderr.splitlines()
+assert [line.split()[2] for line in asked] == [f"{school}:" for school in waiting]
+
+own = records_by_school(second, third)
+for school in waiting:
+    assert sorted(report(f"waiting-{school}.csv")) == sorted(own[school] - {("schools.csv", school)})
+held = {id for school in waiting for _, id in own[school]}
+load(database, "000003", {
+    table: [row for row in second[table] if row[0] in held]
+    + [row for row in third[table] if row[0] not in held]
+    for table in COLUMNS
+})
+run(0, "--per-school", *(f"--confirm={line.split()[-1]}" for line in asked))
+load(database, "000004", third)
