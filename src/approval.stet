@@ -87,9 +87,23 @@ pub fn school_requests(
   }
 
   leaving = group_withdrawals(accepted, changes)
+  over = excesses(accepted, changes, thresholds)
   var requests = List<SchoolRequest>()
-  for excess in excesses(accepted, changes, thresholds) {
+  for at, excess in over {
+    invariant every asked in requests {
+      over.has(asked.excess)
+        and asked.code == own_code(asked.excess.school, accepted, withdrawn, changes)
+        and not confirmations.has(asked.code)
+    }
+
+    invariant every done in over[..at] {
+      confirmations.has(own_code(done.school, accepted, withdrawn, changes))
+        or any asked in requests { asked.excess.school == done.school }
+    }
+
     code = school_code(excess.school, withdrawn, leaving[excess.school])
+    prove leaving[excess.school] == leaving_from(excess.school, accepted, changes)
+    prove code == own_code(excess.school, accepted, withdrawn, changes)
     if not confirmations.has(code) { requests.push(SchoolRequest { excess, code }) }
   }
 

@@ -1,12 +1,12 @@
 // The linked records that the learning software holds.
 import bytes { Bytes }
 
-// A table's records link only to tables above it here.
-pub table Table | noun: Str {
-  schools       | "school"
-  classes       | "class"
-  pupils        | "pupil"
-  enrollments   | "enrollment"
+// A table's records link only to tables above it here, and of less depth.
+pub table Table | noun: Str    | depth: Int {
+  schools       | "school"     | 0
+  classes       | "class"      | 1
+  pupils        | "pupil"      | 1
+  enrollments   | "enrollment" | 2
 }
 
 // The tables that a record links to, in the order of their columns.
@@ -51,7 +51,7 @@ pub fn cells(key: Key, record: Record) -> List<Text> {
 
 // Reads a row that has a cell for each of the table's columns.
 pub fn record_of(table: Table, row: [Text]) -> Record {
-  claim every link in result.links { Int(link.table) < Int(table) }
+  claim every link in result.links { link.table.depth < table.depth }
 
   var links = List<Key>()
   for at, parent in table.parents() { links.push(Key { table: parent, id: row[at + 1] }) }
@@ -59,7 +59,7 @@ pub fn record_of(table: Table, row: [Text]) -> Record {
 }
 
 pub fn links_upward(key: Key, record: Record) -> Bool {
-  record.links.all(link => Int(link.table) < Int(key.table))
+  record.links.all(link => link.table.depth < key.table.depth)
 }
 
 pub type Roster { pub readonly records: Map<Key, Record> = Map() }

@@ -27,8 +27,12 @@ fn is_blocked(accepted: Roster, next: Roster, schools: Set<Text>, key: Key) -> B
   if accepted.records.get(key) == next.records.get(key) { return false }
   if accepted.records.has(key) and schools.has(accepted.school_of(key)) { return true }
   record = next.records.get(key) else return false
-  schools.has(next.school_of(key))
-    or record.links.any(link => is_blocked(accepted, next, schools, link))
+  if schools.has(next.school_of(key)) { return true }
+  for link in record.links {
+    if is_blocked(accepted, next, schools, link) { return true }
+  }
+
+  false
 }
 
 // The school has gained no record, lost none and had none altered.
@@ -59,25 +63,131 @@ pub fn go_ahead(accepted: Roster, next: Roster, schools: Set<Text>) -> Roster {
   }
 
   var ahead = Roster.empty()
-  for key, _ in next.records { place(edit ahead, accepted, next, schools, key) }
+  for key, _ in next.records {
+    invariant is_on_course(ahead, accepted, next, schools)
+    invariant every done, _ in next.records {
+      _rest.has(done) or ahead.records.get(done) == version(accepted, next, schools, done)
+    }
+
+    invariant every other, _ in ahead.records { next.records.has(other) or is_parent(ahead, other) }
+
+    place(edit ahead, accepted, next, schools, key)
+  }
+
   for key, _ in accepted.records {
+    invariant is_on_course(ahead, accepted, next, schools)
+    invariant every done, _ in next.records {
+      ahead.records.get(done) == version(accepted, next, schools, done)
+    }
+
+    invariant every done, _ in accepted.records {
+      if not _rest.has(done) and blocked(accepted, next, schools, done) { ahead.records.has(done) }
+    }
+
+    invariant every other, _ in ahead.records {
+      next.records.has(other) or blocked(accepted, next, schools, other) or is_parent(ahead, other)
+    }
+
     if not ahead.records.has(key) and is_blocked(accepted, next, schools, key) {
       place(edit ahead, accepted, next, schools, key)
     }
   }
 
+  prove is_complete(ahead, accepted, next, schools)
+  prove every key: Key { stays_put(schools, accepted, ahead, key) } by {
+    keeps_school(ahead, accepted, next, schools, key)
+  }
+
   ahead
+}
+
+// What a record is while the schools wait, if it's there at all.
+spec fn version(accepted: Roster, next: Roster, schools: Set<Text>, key: Key) -> Record? {
+  is_current = next.records.has(key) and not blocked(accepted, next, schools, key)
+  if is_current { next.records.get(key) } else { accepted.records.get(key) }
+}
+
+spec fn is_on_course(ahead: Roster, accepted: Roster, next: Roster, schools: Set<Text>) -> Bool {
+  every key, record in ahead.records { version(accepted, next, schools, key) == record }
+}
+
+// Only a withdrawal that isn't blocked can have taken a record away.
+spec fn is_complete(ahead: Roster, accepted: Roster, next: Roster, schools: Set<Text>) -> Bool {
+  every key: Key {
+    if ahead.records.has(key) or next.records.has(key) or blocked(accepted, next, schools, key) {
+      ahead.records.get(key) == version(accepted, next, schools, key)
+    }
+  }
+}
+
+spec fn stays_put(schools: Set<Text>, accepted: Roster, ahead: Roster, key: Key) -> Bool {
+  if belongs_to(schools, accepted, key) or belongs_to(schools, ahead, key) {
+    ahead.records.get(key) == accepted.records.get(key)
+      and home_school(ahead, key) == home_school(accepted, key)
+  }
+}
+
+// A record's school is that of its first link, so this goes by induction on that link.
+proof fn keeps_school(ahead: Roster, accepted: Roster, next: Roster, schools: Set<Text>, key: Key) {
+  require is_complete(ahead, accepted, next, schools)
+  claim stays_put(schools, accepted, ahead, key)
+  decreases key.table.depth
+
+  if accepted.records.get(key) is some(record) and record.links.first() is some(parent) {
+    keeps_school(ahead, accepted, next, schools, parent)
+  }
+
+  if ahead.records.get(key) is some(record) and record.links.first() is some(parent) {
+    keeps_school(ahead, accepted, next, schools, parent)
+    names_own_school(accepted, next, parent)
+  }
+}
+
+// Only an enrollment can move to another school without a change of its own.
+proof fn names_own_school(before: Roster, after: Roster, key: Key) {
+  require key.table != :enrollments
+  claim if before.records.get(key) == after.records.get(key) {
+    home_school(before, key) == home_school(after, key)
+  }
+
+  if before.records.get(key) is some(record) and record.links.first() is some(school) {
+    prove school.table == :schools
+    prove home_school(before, school) == school.id
+    prove home_school(after, school) == school.id
+  }
 }
 
 // Adds a record, unless its addition is blocked, after the records that it links to.
 fn place(edit ahead: Roster, accepted: Roster, next: Roster, schools: Set<Text>, key: Key) {
+  proved require is_on_course(ahead, accepted, next, schools)
+  claim is_on_course(ahead, accepted, next, schools)
+  claim ahead.records.get(key) == version(accepted, next, schools, key)
+  claim every other, own in (old ahead).records { ahead.records.get(other) == own }
+  claim every other, _ in ahead.records {
+    (old ahead).records.has(other) or other == key or is_parent(ahead, other)
+  }
+
   if ahead.records.has(key) { return }
   is_current = next.records.has(key) and not is_blocked(accepted, next, schools, key)
   source = if is_current { next } else { accepted }
   record = source.records.get(key) else return
-  for link in record.links { place(edit ahead, accepted, next, schools, link) }
+  prove every link in record.links { version(accepted, next, schools, link) is not none }
+  for at, link in record.links {
+    invariant is_on_course(ahead, accepted, next, schools)
+    invariant every done in record.links[..at] { ahead.records.has(done) }
+    invariant every other, own in (old ahead).records { ahead.records.get(other) == own }
+    invariant every other, _ in ahead.records {
+      (old ahead).records.has(other) or record.links.has(other) or is_parent(ahead, other)
+    }
 
+    place(edit ahead, accepted, next, schools, link)
+  }
+
+  spec parents = ahead
   ahead.put(key, record)
+  prove ahead.records.get(key) == record
+  prove every other, own in parents.records { ahead.records.get(other) == own }
+  prove every link in record.links { is_parent(ahead, link) }
 }
 
 // A change waits for its own schools' confirmation, or else for another record's change.
