@@ -42,7 +42,12 @@ pub fn is_in_doubt(accepted: Roster, export: Export, key: Key) -> Bool {
 
   if export.listings.has(key) { return not is_sound(export, key) }
   record = accepted.records.get(key) else return false
-  export.unreadable.has(key.table) or record.links.any(link => is_in_doubt(accepted, export, link))
+  if export.unreadable.has(key.table) { return true }
+  for link in record.links {
+    if is_in_doubt(accepted, export, link) { return true }
+  }
+
+  false
 }
 
 spec fn links_to(listing: Listing, key: Key) -> Bool {
