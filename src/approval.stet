@@ -102,8 +102,6 @@ pub fn school_requests(
     }
 
     code = school_code(excess.school, withdrawn, leaving[excess.school])
-    prove leaving[excess.school] == leaving_from(excess.school, accepted, changes)
-    prove code == own_code(excess.school, accepted, withdrawn, changes)
     if not confirmations.has(code) { requests.push(SchoolRequest { excess, code }) }
   }
 
@@ -199,11 +197,7 @@ fn group_withdrawals(accepted: Roster, changes: [Change]) -> Map<Text, List<Key>
   }
 
   var leaving = Map<Text, List<Key>>()
-  for at, change in changes {
-    invariant every school: Text {
-      (leaving.get(school) else []) == leaving_from(school, accepted, changes[..at])
-    }
-
+  for change in changes {
     if change.action == :withdraw {
       leaving.get_or_insert(accepted.school_of(change.key), []).push(change.key)
     }

@@ -47,6 +47,7 @@ pub fn between(before: Roster, after: Roster) -> List<Change> {
 
   var changes = List<Change>()
   for at, table in Table.all {
+    // The prover can do without this, but it shows how the steps are numbered.
     invariant has_reached(2 * at, before, after, changes)
 
     push_step(edit changes, before, after, :add, table)

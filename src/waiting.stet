@@ -149,12 +149,6 @@ proof fn names_own_school(before: Roster, after: Roster, key: Key) {
   claim if before.records.get(key) == after.records.get(key) {
     home_school(before, key) == home_school(after, key)
   }
-
-  if before.records.get(key) is some(record) and record.links.first() is some(school) {
-    prove school.table == :schools
-    prove home_school(before, school) == school.id
-    prove home_school(after, school) == school.id
-  }
 }
 
 // Adds a record, unless its addition is blocked, after the records that it links to.
