@@ -732,7 +732,11 @@ fn confirm_one_by_one(files: Map<Text, List<u8>>, limits: [(Text, Text)], order:
     over = model.excesses(limits, before, whole).filter((id, _) => confirmed.get(id) != leaving[id])
     split = model.set_aside(before, whole, over.keys())
 
-    command += pass_vanished(command, model.vanished(before, tonight, allowed_by(command)))
+    // Only a held record can make a school vanish between two runs on one export.
+    gone = model.vanished(before, tonight, allowed_by(command))
+    expect round == 0 or gone.is_empty() or not model.is_clean(tonight, whole)
+    command += pass_vanished(command, gone)
+
     result = run_args(command)
     after = loaded()
     expect after == split.written
