@@ -1,11 +1,11 @@
 # Notes
 
 ## Open questions about the spec
-- **Should a confirmation be remembered?** It isn't, since nothing is queued. So when two schools'
-  withdrawals each wait for a move to the other, neither code does anything alone. Confirming one at a
-  time then ends only if the first code stays on the command line when the second is added.
-- **Should a code cover what's left, when only some of its withdrawals could be written?** It doesn't,
-  since it fits exactly its withdrawals. If the rest are over the threshold, they get a new code.
+- **Should `--skip-grade` leave out a row that's held back?** It doesn't, since rule 3 outranks it, and a
+  broken row's grade can't be trusted. The row is held and reported as it is without the option, even
+  if it's new. So offices are still asked to mend rows of a skipped grade.
+- **Should an unreadable line hold back the withdrawal of a record that's left out?** It does, like any
+  other from its table, since the line could be a second row that gives the pupil another grade (rule 2).
 
 ## Rules that must always hold
 1. No change refers to a record that doesn't exist at that step.
@@ -19,10 +19,12 @@
    seen in part, even after a crash.
 7. A waiting school's accepted records stay exactly as they were, with none gained, lost or altered,
    however often the run is repeated.
-8. Confirming schools one at a time on one export, in any order, until none waits, ends in the same
-   accepted records as confirming the whole night.
+8. Confirming schools one at a time on one export, in any order and keeping the earlier codes, until
+   none waits, ends in the same accepted records as confirming the whole night.
 9. A school's code fits only that school and exactly its withdrawals, for as long as it waits with them.
    Once they're written, with or without `--per-school`, it never fits again.
+10. No batch adds a pupil of a skipped grade, or changes a pupil's grade to one.
+11. If no pupil's row has a skipped grade, the night goes exactly as it does without `--skip-grade`.
 
 ## Other rules that a user would notice
 - A line break inside quotes isn't supported, since two stray quotes could then hide every row between
@@ -49,7 +51,16 @@
 - A school hasn't vanished if the table's unreadable lines could be all the missing rows of such
   schools. Those records are held instead.
 - A code that isn't needed is ignored, and so is `--allow-vanished` for a school that hasn't vanished.
-- Any withdrawal that's written for a school ends all the codes that the school had been given.
+- A confirmation isn't remembered. So when two schools' withdrawals each wait for a move to the other,
+  neither code does anything alone.
+- Any withdrawal that's written for a school ends all the codes that the school had been given. So a
+  code doesn't cover what's left once some of its withdrawals have been written.
+- GRADE isn't trimmed, so one with a space around it matches nobody. One that's all spaces is blank.
+- A held enrollment keeps a pupil who's left out only if it was accepted with that pupil. The pupil's
+  other enrollments are still withdrawn.
+- A record that's left out but not withdrawn is listed as it was accepted, for the school that has it.
+- A pupil who moves to another school and into a skipped grade is a withdrawal from the old school. The
+  row counts as a move in the search for vanished schools.
 - Two thresholds for one school stop the run. One for an unknown school only gets a warning, so a school
   whose id is misspelled there has the general threshold.
 - A waiting list describes a withdrawal as it was last accepted, and anything else by tonight's rows. A
