@@ -1,6 +1,6 @@
 // Explains what was held back, and finds the office that can mend it.
 import ./export { Export, Listing, Row, Unreadable }
-import ./reconcile { sound }
+import ./reconcile { is_wanted, sound }
 import ./roster { Key, Record, Roster, Table }
 
 // `school` is none if only the district can deal with it.
@@ -57,15 +57,26 @@ spec fn Problem.is_held_row(self, accepted: Roster, export: Export) -> Bool {
     }
 }
 
-spec fn Problem.is_kept_record(self, accepted: Roster, export: Export, next: Roster) -> Bool {
+spec fn Problem.is_kept_record(
+  self,
+  accepted: Roster,
+  export: Export,
+  next: Roster,
+  left_out: Set<Key>,
+) -> Bool {
   key = Key { table: @table, id: @id }
-  not export.listings.has(key)
+  not is_wanted(export, left_out, key)
     and next.records.get(key) is some(record)
     and @is_for(accepted, export, key, record, none)
 }
 
 // `next` is what the accepted set becomes.
-pub fn find(accepted: Roster, export: Export, next: Roster) -> List<Problem> {
+pub fn find(
+  accepted: Roster,
+  export: Export,
+  next: Roster,
+  left_out: Set<Key> = Set(),
+) -> List<Problem> {
   // Each unreadable line is the district's problem.
   claim every table, lines in export.unreadable {
     every bad in lines {
@@ -78,9 +89,9 @@ pub fn find(accepted: Roster, export: Export, next: Roster) -> List<Problem> {
     sound(export, key) or covers_listing(result, accepted, export, key, listing)
   }
 
-  // So is each record that's kept without a row.
+  // So is each record that's kept although it isn't wanted.
   claim every key, record in next.records {
-    export.listings.has(key)
+    is_wanted(export, left_out, key)
       or any problem in result { problem.is_for(accepted, export, key, record, none) }
   }
 
@@ -88,10 +99,12 @@ pub fn find(accepted: Roster, export: Export, next: Roster) -> List<Problem> {
   claim every problem in result {
     problem.is_unreadable_line(export)
       or problem.is_held_row(accepted, export)
-      or problem.is_kept_record(accepted, export, next)
+      or problem.is_kept_record(accepted, export, next, left_out)
   }
 
-  unreadable_lines(export) + held_rows(accepted, export) + kept_records(accepted, export, next)
+  unreadable_lines(export)
+    + held_rows(accepted, export)
+    + kept_records(accepted, export, next, left_out)
 }
 
 fn unreadable_lines(export: Export) -> List<Problem> {
@@ -146,24 +159,30 @@ fn listing_problems(accepted: Roster, export: Export, key: Key, listing: Listing
   })
 }
 
-fn kept_records(accepted: Roster, export: Export, next: Roster) -> List<Problem> {
+fn kept_records(
+  accepted: Roster,
+  export: Export,
+  next: Roster,
+  left_out: Set<Key>,
+) -> List<Problem> {
   claim every key, record in next.records {
-    export.listings.has(key)
+    is_wanted(export, left_out, key)
       or any problem in result { problem.is_for(accepted, export, key, record, none) }
   }
 
-  claim every problem in result { problem.is_kept_record(accepted, export, next) }
+  claim every problem in result { problem.is_kept_record(accepted, export, next, left_out) }
 
   var found = List<Problem>()
   for key, record in next.records {
-    if export.listings.has(key) { continue }
+    if is_wanted(export, left_out, key) { continue }
+    state = if left_out.has(key) { "left out" } else { "not in the export" }
     found.push(Problem {
       school: office_for(accepted, export, key, record),
       table: key.table,
       line: none,
       id: key.id,
       details: record.details,
-      reason: "not in the export, but not withdrawn: {why_kept(accepted, export, key, record)}",
+      reason: "{state}, but not withdrawn: {why_kept(accepted, export, left_out, key, record)}",
     })
   }
 
@@ -186,12 +205,18 @@ fn row_faults(export: Export, listing: Listing, row: Row) -> List<Text> {
   faults
 }
 
-fn why_kept(accepted: Roster, export: Export, key: Key, record: Record) -> Text {
+fn why_kept(
+  accepted: Roster,
+  export: Export,
+  left_out: Set<Key>,
+  key: Key,
+  record: Record,
+) -> Text {
   if export.unreadable.has(key.table) {
     return "{key.table.file_name()} has a line that can't be read, which is on the district's list"
   }
 
-  held = record.links.first_where(link => reconcile.is_in_doubt(accepted, export, link))
+  held = record.links.first_where(link => reconcile.is_in_doubt(accepted, export, left_out, link))
   if held is some(parent) { "{parent.label()} is held back" } else { "a held record refers to it" }
 }
 

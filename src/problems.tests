@@ -1,13 +1,15 @@
 import ./samples { export_of, one_school }
+import ./skipping
 
 const school = "schools S1,Oak"
 const class = "classes C1,S1,Art"
 const pupil = "pupils P1,S1,Ann,Lee,3"
 const enrollment = "enrollments E1,C1,P1"
 
-fn problems_of(rows: [Str]) -> List<Text> {
+fn problems_of(rows: [Str], skipped: List<Text> = []) -> List<Text> {
   export = export_of(rows)
-  find(one_school(), export, reconcile.next_roster(one_school(), export))
+  left_out = skipping.left_out(export, skipped)
+  find(one_school(), export, reconcile.next_roster(one_school(), export, left_out), left_out)
     .map(problem => "{problem.school else "district"} {problem.id}: {problem.reason}")
 }
 
@@ -44,4 +46,24 @@ test "the district hears of what has no known school" {
 test "an enrollment in an unknown class goes to the pupil's school" {
   expect problems_of([school, pupil, "enrollments E2,C9,P1"])
     == ["S1 E2: held back: class C9 isn't in the export"]
+}
+
+test "being left out isn't a problem, but a broken row still is" {
+  expect problems_of([school, class, pupil, enrollment], ["3"]).is_empty()
+  expect problems_of([school, class, pupil, "pupils P2,S1,Bo,,PK"], ["PK"])
+    == ["S1 P2: held back: family_name is blank"]
+}
+
+test "an office hears why a record that's left out hasn't been withdrawn" {
+  expect problems_of([school, class, pupil, "enrollments E1,,P1"], ["3"]) == [
+    "S1 E1: held back: class_id is blank",
+    "S1 P1: left out, but not withdrawn: a held record refers to it",
+  ]
+
+  expect problems_of([school, class, pupil, enrollment, "pupils P1"], ["3"]) == [
+    "district : this line can't be read: it has 1 cell, not 5",
+    "S1 P1: left out, but not withdrawn: "
+      + "pupils.csv has a line that can't be read, which is on the district's list",
+    "S1 E1: left out, but not withdrawn: pupil P1 is held back",
+  ]
 }

@@ -3,6 +3,7 @@ import ./generated
 import ./model
 import ./roster { Table }
 import ./samples { export_from, export_of, one_school }
+import ./skipping
 
 const school = "schools S1,Oak"
 const class = "classes C1,S1,Art"
@@ -51,6 +52,44 @@ test "a pupil isn't withdrawn while a row names them" {
 
 test "a held record keeps the parents that it had" {
   expect changes_for(["schools S2,Elm", "pupils P1,S2,,Lee,3"]) == ["add S2"]
+}
+
+// Ann has been accepted in grade 3, and tonight PK is skipped.
+fn changes_without_pk(rows: [Str]) -> List<Text> {
+  export = export_of(rows)
+  changes.between(
+    one_school(),
+    next_roster(one_school(), export, skipping.left_out(export, ["PK"])),
+  ).map(change => "{change.action.name} {change.key.id}")
+}
+
+const pupil_in_pk = "pupils P1,S1,Ann,Lee,PK"
+
+test "a record that's left out isn't added, and is withdrawn" {
+  added = ["pupils P2,S1,Bo,Ito,PK", "enrollments E2,C1,P2"]
+  expect changes_without_pk([school, class, pupil, enrollment] + added).is_empty()
+  expect changes_without_pk([school, class, pupil_in_pk, enrollment])
+    == ["withdraw E1", "withdraw P1"]
+  expect changes_without_pk([school, class, pupil, added[0], "enrollments E1,C1,P2"])
+    == ["withdraw E1"]
+}
+
+test "a skipped grade doesn't withdraw a pupil whose row is held" {
+  expect changes_without_pk([school, class, "pupils P1,S1,Ann,,PK", enrollment]).is_empty()
+  expect changes_without_pk([school, class, pupil_in_pk, pupil, enrollment]).is_empty()
+  expect changes_without_pk(["schools S1,", class, pupil_in_pk, enrollment]).is_empty()
+}
+
+test "an unreadable line keeps a record that's left out as it was" {
+  line = each("pupils P1,S1,\"Ann,Lee,K", "enrollments E1;C1;P2")
+  expect changes_without_pk([school, class, pupil_in_pk, enrollment, line]).is_empty()
+}
+
+test "a held enrollment keeps a pupil who's left out, if it was accepted with them" {
+  expect changes_without_pk([school, class, pupil_in_pk, "enrollments E1,,P1"]).is_empty()
+  expect changes_without_pk([school, "classes C1,S1,", pupil_in_pk, enrollment]).is_empty()
+  expect changes_without_pk([school, class, pupil_in_pk, enrollment, "enrollments E2,,P1"])
+    == ["withdraw E1", "withdraw P1"]
 }
 
 // These may turn an id into another that's just as good, which nothing can detect.

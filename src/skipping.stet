@@ -22,6 +22,7 @@ pub spec fn is_left_out(export: Export, grades: [Text], key: Key) -> Bool {
 // Returns the pupils whose rows have one of `grades`, and the enrollments whose rows name them.
 pub fn left_out(export: Export, grades: [Text]) -> Set<Key> {
   claim every key: Key { result.has(key) == is_left_out(export, grades, key) }
+  claim reconcile.can_leave_out(export, result)
 
   // Without a pupil of those grades, it's as if none had been given.
   claim if every key, _ in export.listings { not row_has_grade(export, grades, key) } {
