@@ -70,6 +70,13 @@ pub spec fn surely_lacks(bytes: [u8], key: Key) -> Bool {
   }
 }
 
+// Every line of the file is blank, or parses as a row with an id.
+pub spec fn is_all_readable(bytes: [u8], table: Table) -> Bool {
+  sheet.open(bytes, table.columns()) returns file and every at in 0..file.lines.size {
+    file.line(at) returns _ and if file.line(at) is some(line) { id_of(table, line) is not none }
+  }
+}
+
 pub spec fn Export.has_file(self, table: Table, bytes: [u8]) -> Bool {
   sheet.open(bytes, table.columns()) returns file and @has_lines(table, file, file.lines.size)
 }

@@ -8,12 +8,13 @@ import ./approval { Excess, SchoolRequest }
 import ./batch { File }
 import ./changes { Action, Change }
 import ./counts
-import ./export { Export, keeps_file, surely_lacks }
+import ./export { Export, is_all_readable, keeps_file, surely_lacks }
 import ./problems
 import ./reconcile
 import ./reports
 import ./roster { Key, Roster, Table, home_school }
 import ./sheet
+import ./skipping
 import ./store
 import ./thresholds { Thresholds }
 import ./vanished { Vanished }
@@ -39,13 +40,23 @@ claim before read_export(folder) {
     and folder == options.export.path()
 }
 
+// Just the records that tonight's export and the operator's grades call for are left out.
+claim before reconcile.next_roster(_, _, left_out) { is_left_out_tonight(left_out) }
+claim before problems.find(_, _, _, left_out) { is_left_out_tonight(left_out) }
+
+spec fn is_left_out_tonight(keys: Set<Key>) -> Bool {
+  last cli.read<Options> returned options and last read_export returned tonight and every key: Key {
+    keys.has(key) == skipping.is_left_out(tonight, options.skip_grade, key)
+  }
+}
+
 // A run writes at most one batch. The roster that it saves is the one that tonight's export makes
 // of the accepted set, less what waits, and its files hold the changes between the two.
 claim before store.Store.commit(kept, next, _, files) {
   store.Store.commit never called
     and (any store.open(_) returned opened { identical(opened.accepted, kept.accepted) })
     and last read_export returned tonight
-    and last reconcile.next_roster(accepted, given) returned reconciled
+    and last reconcile.next_roster(accepted, given, _) returned reconciled
     and identical((accepted, given), (kept.accepted.roster, tonight))
     and is_all_that_may_go(accepted, reconciled, next)
     and last changes.between(was, now) returned made
@@ -81,22 +92,31 @@ claim before store.Store.commit(kept, _, withdrawn, _) {
 }
 
 // A row that fails to parse is never taken as a withdrawal: a record leaves the accepted set only
-// if the bytes of its table's file leave no doubt that it's gone.
+// if the bytes of its table's file leave no doubt that it's gone, or that it's left out.
 claim before store.Store.commit(kept, next, _, _) {
-  every key, _ in kept.accepted.roster.records {
-    next.records.has(key)
-      or any read_table(_, table) returned bytes { table == key.table and surely_lacks(bytes, key) }
-  }
+  last cli.read<Options> returned options
+    and last read_export returned tonight
+    and every key, _ in kept.accepted.roster.records {
+      next.records.has(key) or any read_table(_, table) returned bytes {
+        table == key.table
+          and if skipping.is_left_out(tonight, options.skip_grade, key) {
+            is_all_readable(bytes, table)
+          } else {
+            surely_lacks(bytes, key)
+          }
+      }
+    }
 }
 
 // Nor does a record leave a table in which its school has no row left, unless the operator named
-// that school.
+// that school. One that's left out still has its own row, which may have moved to another school.
 claim before store.Store.commit(kept, next, _, _) {
   last cli.read<Options> returned options
     and last read_export returned tonight
     and every key, _ in kept.accepted.roster.records {
       school = home_school(kept.accepted.roster, key)
       next.records.has(key)
+        or skipping.is_left_out(tonight, options.skip_grade, key)
         or options.allow_vanished.has(school)
         or vanished.has_row_left(school, key.table, kept.accepted.roster, tonight)
     }
@@ -158,9 +178,9 @@ spec fn is_export_whole(accepted: Roster) -> Bool {
 // until they have been saved.
 claim before store.Store.save_reports(kept, files) {
   last read_export returned tonight
-    and last reconcile.next_roster(accepted, reconciled) returned next
+    and last reconcile.next_roster(accepted, reconciled, _) returned next
     and identical((accepted, reconciled), (kept.accepted.roster, tonight))
-    and last problems.find(was, given, now) returned found
+    and last problems.find(was, given, now, _) returned found
     and identical((was, given, now), (accepted, tonight, next))
     and last reports.problem_lists(_, found) returned lists
     and lists.is_prefix_of(files)
@@ -170,6 +190,8 @@ claim before store.Store.commit(_, _, _, _) { last store.Store.save_reports retu
 
 claim never uses files except [files.read, store.open, store.Store.commit, store.Store.save_reports]
 
+type Grade = Text where not it.is_blank(), "can't be blank"
+
 // Compares a night's roster export with the last accepted one, and writes ordered change files.
 data Options {
   export: cli.File,  // the folder with schools.csv, classes.csv, pupils.csv and enrollments.csv
@@ -178,13 +200,15 @@ data Options {
   allow_vanished: List<Text>,  // let this school drop out of the export, as when it closes
   confirm: List<Text>,  // go ahead with the removals that an earlier run gave this code for
   per_school: Bool,  // let a school that's over its threshold wait, while the others go ahead
+  skip_grade: List<Grade>,  // leave out the pupils in this grade, and their enrollments
 }
 
 Options is cli.Cli {
   export as "EXPORT",
   data as "DATA",
   allow_vanished as "--allow-vanished SCHOOL",
-  confirm as "--confirm CODE"
+  confirm as "--confirm CODE",
+  skip_grade as "--skip-grade GRADE"
 }
 
 table Exit    | code: u8 {
@@ -380,9 +404,10 @@ fn run(options: Options) -> Exit {
   gone = vanished.find(accepted, export, options.allow_vanished)
   if not gone.is_empty() { fail stop_for_vanished(gone) }
 
-  next = reconcile.next_roster(accepted, export)
+  left_out = skipping.left_out(export, options.skip_grade)
+  next = reconcile.next_roster(accepted, export, left_out)
   wanted = changes.between(accepted, next)
-  found = problems.find(accepted, export, next)
+  found = problems.find(accepted, export, next, left_out)
   lists = reports.problem_lists(export.school_ids(), found)
 
   codes = options.confirm
