@@ -16,7 +16,16 @@ pub const district: List<Text> = [
 pub type Pick = one | two | three
 pub type Kind = schools | classes | pupils | enrollments
 pub type Flaw = sound | blank | stray_quote
-pub data Sample { kind: Kind, id: Pick, first: Pick, second: Pick, flaw: Flaw }
+pub data Sample { kind: Kind, id: Pick, first: Pick, second: Pick, grade: Pick, flaw: Flaw }
+
+fn Pick.as_grade(self) -> Text { "{3 + Int(self)}" }
+
+// Whether each of the three grades is skipped.
+pub data Skips { picks: [Bool; 3] }
+
+pub fn Skips.grades(self) -> List<Text> {
+  Pick.all.filter(pick => @picks[Int(pick)]).map(pick => pick.as_grade())
+}
 
 // `set` replaces the rows with an id, and `repeat` adds another.
 pub type Edit =
@@ -195,7 +204,7 @@ fn Sample.line(self) -> List<u8> {
   rest = match @kind {
     :schools => value
     :classes | :enrollments => "{Int(@first)},{value}"
-    :pupils => "{Int(@first)},{value},Lee,3"
+    :pupils => "{Int(@first)},{value},Lee,{@grade.as_grade()}"
   }
 
   "{Int(@id)},{rest}\n".into_bytes()

@@ -5,7 +5,7 @@ import csv
 import sha256
 import shlex
 import server/scenarios { CommandResult, read_file, remove_file, run_command, write_file }
-import ./generated { Pick, district }
+import ./generated { Pick, Skips, district }
 import ./model
 import ./samples { ash_and_birch, edited, file_of }
 
@@ -31,8 +31,8 @@ fn night(rows: [Str], options: Str = "") -> CommandResult {
   run_command("in data {options}")
 }
 
-fn set_thresholds(rows: Str) {
-  write_file("data/thresholds.csv", "school_id,threshold\n{rows}\n")
+fn set_thresholds(rows: Str, folder: Str = "data") {
+  write_file("{folder}/thresholds.csv", "school_id,threshold\n{rows}\n")
 }
 
 // Runs `scene` on a machine that has accepted `rows` as its first batch.
@@ -340,18 +340,24 @@ fn expect_reports(lists: Map<Text?, List<List<Text>>>, others: [Text]) {
   }
 }
 
-test "each night goes as a plain model expects" (nights: generated.Nights) with scenarios {
-  set_time_limit(120s)
+fn skip_options(grades: [Text]) -> List<Text> { grades.map(grade => "--skip-grade={grade}") }
+
+fn write_night(drawn: generated.Night, folder: Str = "data") {
+  for table, bytes in drawn.files() { write_file("in/{table}.csv", bytes) }
+  set_thresholds(drawn.thresholds().map(((id, limit)) => "{id},{limit}").join("\n"), folder)
+}
+
+// Runs each night with its own skipped grades, and checks it against the model.
+fn follow_model(nights: generated.Nights, skips: [Skips; 3]) {
   after_night(district.map(row => row[..]), () => {
     // The last code stays on the command line, as if it had been left in the nightly job.
     var before = records_of(district), code = "none"
-    for drawn in nights {
-      for table, bytes in drawn.files() { write_file("in/{table}.csv", bytes) }
-      set_thresholds(drawn.thresholds().map(((id, limit)) => "{id},{limit}").join("\n"))
-      tonight = model.read(drawn.files())
+    for at, drawn in nights {
+      write_night(drawn)
+      tonight = model.read(drawn.files(), skips[at].grades())
       after = model.after_night(before, tonight)
 
-      var command = ["in", "data"] + allowing(drawn.allowed())
+      var command = ["in", "data"] + allowing(drawn.allowed()) + skip_options(tonight.skipped)
       gone = model.vanished(before, tonight, drawn.allowed())
       command += pass_vanished(command + ["--confirm={code}"], gone)
 
@@ -375,6 +381,43 @@ test "each night goes as a plain model expects" (nights: generated.Nights) with 
       before = after
     }
   })
+}
+
+test "each night goes as a plain model expects" (nights: generated.Nights) with scenarios {
+  set_time_limit(120s)
+  follow_model(nights, [Skips { picks: [false; 3] }; 3])
+}
+
+test "nights that skip grades go as a plain model expects" (
+  nights: generated.Nights,
+  skips: [Skips; 3],
+) with scenarios {
+  set_time_limit(120s)
+  follow_model(nights, skips)
+}
+
+test "skipping grades that no row has changes nothing" (nights: generated.Nights) with scenarios {
+  set_time_limit(120s)
+  after_night(district.map(row => row[..]), () => {
+    expect run_command("in plain").exit_code == 0
+    for drawn in nights {
+      write_night(drawn)
+      write_night(drawn, "plain")
+
+      // An accepted pupil may still have one of them.
+      unused = Skips { picks: [true; 3] }.grades()
+        .filter(grade => not model.read(drawn.files()).has_grade(grade))
+      options = allowing(["0", "1", "2"])
+      expect run_args(["in", "data"] + options + skip_options(unused))
+        == run_args(["in", "plain"] + options)
+      expect files_in("data") == files_in("plain")
+    }
+  })
+}
+
+fn files_in(folder: Str) -> Map<Text, List<u8>> {
+  files = scenarios.main_host().edit_disk(disk => copy disk.files)
+  Map.of_pairs(files.filter_map((path, bytes) => ("{try path.strip_prefix("{folder}/")}", bytes)))
 }
 
 const second_night: List<Text> = district[..8] + ["pupils 2,0,Cy,Fox,5", "enrollments 3,0,2"]
@@ -715,14 +758,19 @@ fn expect_waiting_list(school: Str, entries: [model.WaitingEntry]) {
 // Runs one export with --per-school until no school waits, and checks each run against the model.
 // The second run repeats the first, and each later one adds the code of a school that `order`
 // picks.
-fn confirm_one_by_one(files: Map<Text, List<u8>>, limits: [(Text, Text)], order: [Pick]) {
+fn confirm_one_by_one(
+  files: Map<Text, List<u8>>,
+  limits: [(Text, Text)],
+  order: [Pick],
+  skipped: List<Text> = [],
+) {
   for table, bytes in files { write_file("in/{table}.csv", bytes) }
   set_thresholds(limits.map(((id, limit)) => "{id},{limit}").join("\n"))
-  tonight = model.read(files)
+  tonight = model.read(files, skipped)
   var before = loaded()
   whole = model.after_night(before, tonight)
 
-  var command: List<Text> = ["in", "data", "--per-school"]
+  var command: List<Text> = ["in", "data", "--per-school"] + skip_options(skipped)
   var confirmed = Map<Text, Set<Text>>()
   for round in 0..20 {
     leaving = Map.of(model.withdrawals(before, whole), ((school, _, _)) => {
@@ -796,6 +844,31 @@ test "schools that share records go one by one as a plain model expects" (
   after_night(district.map(row => row[..]), () => {
     for layout in layouts {
       confirm_one_by_one(generated.files(layout.rows()), limits, order)
+    }
+  })
+}
+
+test "damaged nights that skip grades go school by school as a plain model expects" (
+  nights: generated.Nights,
+  skips: [Skips; 3],
+  order: [Pick; 3],
+) with scenarios {
+  set_time_limit(120s)
+  after_night(district.map(row => row[..]), () => {
+    for at, drawn in nights {
+      confirm_one_by_one(drawn.files(), drawn.thresholds(), order, skips[at].grades())
+    }
+  })
+}
+
+test "schools that share left-out records go one by one as a plain model expects" (
+  layouts: [(generated.Layout, Skips); 2],
+  order: [Pick; 3],
+) with scenarios {
+  set_time_limit(120s)
+  after_night(district.map(row => row[..]), () => {
+    for (layout, skips) in layouts {
+      confirm_one_by_one(generated.files(layout.rows()), [], order, skips.grades())
     }
   })
 }

@@ -30,12 +30,12 @@ fn parents(name: Str, cells: [Text]) -> List<Text> {
 
 data Row { name: Text, line: Int, cells: List<Text> }
 
-// An unreadable line is its table and its number.
-pub data Export { rows: List<Row>, unreadable: List<(Text, Int)> }
+// An unreadable line is its table and its number. `skipped` has the grades to leave out.
+pub data Export { rows: List<Row>, unreadable: List<(Text, Int)>, skipped: List<Text> }
 
 // `files` has each table's bytes, which begin with its usual header.
-pub fn read(files: Map<Text, List<u8>>) -> Export {
-  var export = Export { rows: [], unreadable: [] }
+pub fn read(files: Map<Text, List<u8>>, skipped: List<Text> = []) -> Export {
+  var export = Export { rows: [], unreadable: [], skipped }
   for table, bytes in files {
     quoted = quoted_lines(bytes.lines().map(line => line.utf8_lossy()), 0)
     for at, line in bytes.lines() {
@@ -99,10 +99,12 @@ pub fn split(line: Str) -> List<Text>? {
 // A pupil's grade is the only fifth cell, and the only one that may be blank.
 fn Row.has_blank(self) -> Bool { @cells.first_items(4).any(cell => cell.is_blank()) }
 
+pub fn Export.has_grade(self, grade: Text) -> Bool { @rows.any(row => row.cells.get(4) == grade) }
+
 // ## What's accepted
 
-// The names of the records that are held because of a broken row or an unreadable line.
-fn held_names(before: Records, export: Export) -> Set<Text> {
+// The names of the rows that are broken, or depend on one that's broken or absent.
+fn held_rows(export: Export) -> Set<Text> {
   listed = Set.of(export.rows.map(row => row.name))
   var held = Set<Text>()
   for _ in tables {
@@ -111,7 +113,33 @@ fn held_names(before: Records, export: Export) -> Set<Text> {
       lacks_parent = parents(row.name, row.cells).any(up => held.has(up) or not listed.has(up))
       if row.has_blank() or has_rival or lacks_parent { held.add(row.name) }
     }
+  }
 
+  held
+}
+
+// The names of the pupils in a skipped grade and of their enrollments, unless their rows are held.
+fn left_out(export: Export) -> Set<Text> {
+  pupils = export.rows
+    .filter(row => row.cells.get(4) is some(grade) and export.skipped.has(grade))
+    .map(row => row.name)
+  enrollments = export.rows
+    .filter(row => parents(row.name, row.cells).any(up => pupils.has(up)))
+    .map(row => row.name)
+  Set.of(pupils + enrollments).difference(held_rows(export))
+}
+
+// The rows that would remain if someone edited the files to leave those out.
+fn wanted_rows(export: Export) -> List<Row> {
+  unwanted = left_out(export)
+  export.rows.filter(row => not unwanted.has(row.name))
+}
+
+// The names of the records that are held because of a broken row or an unreadable line.
+fn held_names(before: Records, export: Export) -> Set<Text> {
+  listed = Set.of(wanted_rows(export).map(row => row.name))
+  var held = held_rows(export)
+  for _ in tables {
     for name, cells in before {
       if listed.has(name) { continue }
       may_be_there = export.unreadable.any(((table, _)) => table == table_of(name))
@@ -125,13 +153,15 @@ fn held_names(before: Records, export: Export) -> Set<Text> {
 pub fn after_night(before: Records, export: Export) -> Records {
   held = held_names(before, export)
   var after = before.filter((name, _) => held.has(name))
-  for row in export.rows {
+  for row in wanted_rows(export) {
     if not held.has(row.name) { after[row.name] = row.cells }
   }
 
+  unwanted = left_out(export)
   for _ in tables {
     for name, cells in before {
-      is_named = export.rows.any(row => parents(row.name, row.cells).has(name))
+      is_named = (not unwanted.has(name)
+          and export.rows.any(row => parents(row.name, row.cells).has(name)))
         or after.any((child, own) => parents(child, own).has(name))
       if is_named and not after.has(name) { after[name] = cells }
     }
@@ -140,11 +170,11 @@ pub fn after_night(before: Records, export: Export) -> Records {
   after
 }
 
-// Whether the records are just the export's rows, so that there's nothing to report.
+// Whether the records are just the rows that are wanted, so that there's nothing to report.
 pub fn is_clean(export: Export, after: Records) -> Bool {
   export.unreadable.is_empty()
     and Set.of(after.map((name, cells) => (name, cells)))
-      == Set.of(export.rows.map(row => (row.name, row.cells)))
+      == Set.of(wanted_rows(export).map(row => (row.name, row.cells)))
 }
 
 // ## Whose a record is
@@ -180,7 +210,7 @@ pub fn problem_lists(before: Records, export: Export) -> Map<Text?, List<List<Te
     if table_of(row.name) == "schools" { lists[row.cells[0]] = [] }
   }
 
-  held = held_names(before, export)
+  held = held_rows(export)
   for row in export.rows {
     first = export.rows.first_where(other => other.name == row.name) else panic("it's there itself")
     if not held.has(row.name) or (row != first and row.cells == first.cells) { continue }
@@ -188,8 +218,9 @@ pub fn problem_lists(before: Records, export: Export) -> Map<Text?, List<List<Te
     lists.get_or_insert(office, []).push(entry(row.name, "{row.line}", row.cells))
   }
 
+  wanted = wanted_rows(export)
   for name, cells in after_night(before, export) {
-    if export.rows.any(row => row.name == name) { continue }
+    if wanted.any(row => row.name == name) { continue }
     office = candidates(before, export, name, cells).first()
     lists.get_or_insert(office, []).push(entry(name, "", cells))
   }
@@ -209,7 +240,7 @@ fn schools_shown(before: Records, export: Export, row: Row) -> List<Text> {
   if table_of(row.name) != "enrollments" { return candidates(before, export, row.name, row.cells) }
 
   class = "classes {row.cells[1]}"
-  after = after_night(before, export)
+  after = after_night(before, Export { ..export, skipped: [] })
   versions = Set.of(export.rows.filter(other => other.name == class).map(other => other.cells))
   var found = List<Text>()
   if after.has(class) { found.push(school_of(after, class)) }

@@ -122,17 +122,30 @@ test "no stray byte gets a record withdrawn, unless it makes another id" {
   }
 }
 
-test "agrees with a plain model" (nights: List<List<generated.Edit>>) {
-  set_time_limit(120s)
+// Each night is its edits to the district, and the grades that it skips.
+fn follow_model(nights: [(List<generated.Edit>, List<Text>)]) {
   var accepted = Roster.empty(), expected = model.Records()
-  for edits in [List<generated.Edit>()] + nights {
+  for (edits, grades) in [(List<generated.Edit>(), List<Text>())] + nights {
     files = generated.files(generated.district, edits)
-    accepted = next_roster(accepted, export_from(files))
-    expected = model.after_night(expected, model.read(files))
+    export = export_from(files)
+    accepted = next_roster(accepted, export, skipping.left_out(export, grades))
+    expected = model.after_night(expected, model.read(files, grades))
     expect Map.of_pairs(
       accepted.records.map(
         (key, record) => ("{key.table.name} {key.id}", roster.cells(key, record))
       )
     ) == expected
   }
+}
+
+test "agrees with a plain model" (nights: List<List<generated.Edit>>) {
+  set_time_limit(120s)
+  follow_model(nights.map(edits => (edits, List<Text>())))
+}
+
+test "agrees with a plain model while grades are skipped" (
+  nights: List<(List<generated.Edit>, generated.Skips)>,
+) {
+  set_time_limit(120s)
+  follow_model(nights.map(((edits, skips)) => (edits, skips.grades())))
 }
