@@ -144,3 +144,12 @@ load(database, "000003", {
 })
 run(0, "--per-school", *(f"--confirm={line.split()[-1]}" for line in asked))
 load(database, "000004", third)
+
+# Two of the five grades are left out, once that's confirmed.
+skips = ["--skip-grade", "1", "--skip-grade", "2"]
+pupils = [row for row in third["pupils"] if row[4] not in ("1", "2")]
+staying = {row[0] for row in pupils}
+enrollments = [row for row in third["enrollments"] if row[2] in staying]
+assert len(pupils) == SCHOOLS * 300
+run(0, *skips, "--confirm", run(4, *skips).stderr.split()[-1])
+load(database, "000005", {**third, "pupils": pupils, "enrollments": enrollments})
