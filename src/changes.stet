@@ -45,6 +45,9 @@ pub fn between(before: Roster, after: Roster) -> List<Change> {
     (change.action == :withdraw) == not after.records.has(change.key)
   }
 
+  // An addition or a change writes the record's new value, which it didn't have before.
+  claim every change in result { change.action == :withdraw or is_news(before, after, change) }
+
   var changes = List<Change>()
   for at, table in Table.all {
     // The prover can do without this, but it shows how the steps are numbered.
@@ -61,6 +64,10 @@ pub fn between(before: Roster, after: Roster) -> List<Change> {
   }
 
   changes
+}
+
+spec fn is_news(before: Roster, after: Roster, change: Change) -> Bool {
+  after.records.get(change.key) == change.record and before.records.get(change.key) != change.record
 }
 
 fn action_for(before: Roster, after: Roster, key: Key) -> Action? {
@@ -85,6 +92,10 @@ fn push_step(
     invariant is_safe_order(before, changes)
     invariant every change in changes {
       (change.action == :withdraw) == not after.records.has(change.key)
+    }
+
+    invariant every change in changes {
+      change.action == :withdraw or is_news(before, after, change)
     }
 
     invariant every other: Key {
@@ -122,6 +133,7 @@ spec fn has_reached(step: Int, before: Roster, after: Roster, changes: [Change])
     and (every change in changes {
       (change.action == :withdraw) == not after.records.has(change.key)
     })
+    and (every change in changes { change.action == :withdraw or is_news(before, after, change) })
     and every key: Key {
       record_after(before, changes, key) == record_at(step, before, after, key)
     }

@@ -50,6 +50,20 @@ spec fn is_left_out_tonight(keys: Set<Key>) -> Bool {
   }
 }
 
+// No batch adds a pupil of a skipped grade, or changes a pupil's grade to one.
+claim before store.Store.commit(kept, saved, _, _) {
+  last cli.read<Options> returned options
+    and last changes.between returned made
+    and (every key, record in saved.records {
+      not skipping.pupil_in(options.skip_grade, key, record)
+        or kept.accepted.roster.records.get(key) == record
+    })
+    and every change in made {
+      change.action == :withdraw
+        or not skipping.pupil_in(options.skip_grade, change.key, change.record)
+    }
+}
+
 // A run writes at most one batch. The roster that it saves is the one that tonight's export makes
 // of the accepted set, less what waits, and its files hold the changes between the two.
 claim before store.Store.commit(kept, next, _, files) {
@@ -404,8 +418,28 @@ fn run(options: Options) -> Exit {
   gone = vanished.find(accepted, export, options.allow_vanished)
   if not gone.is_empty() { fail stop_for_vanished(gone) }
 
+  prove every table: Table, bytes: List<u8> {
+    if export.has_file(table, bytes) and not export.unreadable.has(table) {
+      is_all_readable(bytes, table)
+    }
+  }
+
+  prove every key: Key, bytes: List<u8> {
+    if export.has_file(key.table, bytes)
+        and not export.unreadable.has(key.table)
+        and not export.listings.has(key) {
+      surely_lacks(bytes, key)
+    }
+  }
+
   left_out = skipping.left_out(export, options.skip_grade)
   next = reconcile.next_roster(accepted, export, left_out)
+  prove every key, _ in accepted.records {
+    next.records.has(key)
+      or (not export.unreadable.has(key.table)
+        and (skipping.is_left_out(export, options.skip_grade, key) or not export.listings.has(key)))
+  }
+
   wanted = changes.between(accepted, next)
   found = problems.find(accepted, export, next, left_out)
   lists = reports.problem_lists(export.school_ids(), found)

@@ -1,6 +1,6 @@
 // Explains what was held back, and finds the office that can mend it.
 import ./export { Export, Listing, Row, Unreadable }
-import ./reconcile { is_wanted, sound }
+import ./reconcile { sound, wanted }
 import ./roster { Key, Record, Roster, Table }
 
 // `school` is none if only the district can deal with it.
@@ -65,7 +65,7 @@ spec fn Problem.is_kept_record(
   left_out: Set<Key>,
 ) -> Bool {
   key = Key { table: @table, id: @id }
-  not is_wanted(export, left_out, key)
+  not wanted(export, left_out, key)
     and next.records.get(key) is some(record)
     and @is_for(accepted, export, key, record, none)
 }
@@ -91,7 +91,7 @@ pub fn find(
 
   // So is each record that's kept although it isn't wanted.
   claim every key, record in next.records {
-    is_wanted(export, left_out, key)
+    wanted(export, left_out, key)
       or any problem in result { problem.is_for(accepted, export, key, record, none) }
   }
 
@@ -166,7 +166,7 @@ fn kept_records(
   left_out: Set<Key>,
 ) -> List<Problem> {
   claim every key, record in next.records {
-    is_wanted(export, left_out, key)
+    wanted(export, left_out, key)
       or any problem in result { problem.is_for(accepted, export, key, record, none) }
   }
 
@@ -174,7 +174,7 @@ fn kept_records(
 
   var found = List<Problem>()
   for key, record in next.records {
-    if is_wanted(export, left_out, key) { continue }
+    if reconcile.is_wanted(export, left_out, key) { continue }
     state = if left_out.has(key) { "left out" } else { "not in the export" }
     found.push(Problem {
       school: office_for(accepted, export, key, record),

@@ -22,7 +22,13 @@ pub fn is_sound(export: Export, key: Key) -> Bool {
 }
 
 // A record is wanted if it has a row and isn't left out. Any other is due to be withdrawn.
+pub spec fn wanted(export: Export, left_out: Set<Key>, key: Key) -> Bool {
+  export.listings.has(key) and not left_out.has(key)
+}
+
 pub fn is_wanted(export: Export, left_out: Set<Key>, key: Key) -> Bool {
+  claim result == wanted(export, left_out, key)
+
   export.listings.has(key) and not left_out.has(key)
 }
 
@@ -44,7 +50,7 @@ pub spec fn can_leave_out(export: Export, left_out: Set<Key>) -> Bool {
 pub spec fn in_doubt(accepted: Roster, export: Export, left_out: Set<Key>, key: Key) -> Bool {
   decreases Int(key.table)
 
-  if is_wanted(export, left_out, key) { return not sound(export, key) }
+  if wanted(export, left_out, key) { return not sound(export, key) }
   accepted.records.get(key) is some(record)
     and (export.unreadable.has(key.table)
       or any link in record.links { in_doubt(accepted, export, left_out, link) })
@@ -52,8 +58,8 @@ pub spec fn in_doubt(accepted: Roster, export: Export, left_out: Set<Key>, key: 
 
 pub fn is_in_doubt(accepted: Roster, export: Export, left_out: Set<Key>, key: Key) -> Bool {
   claim result == in_doubt(accepted, export, left_out, key)
-  claim if is_wanted(export, left_out, key) { result == not sound(export, key) }
-  claim if not is_wanted(export, left_out, key)
+  claim if wanted(export, left_out, key) { result == not sound(export, key) }
+  claim if not wanted(export, left_out, key)
       and accepted.records.has(key)
       and export.unreadable.has(key.table) {
     result
@@ -102,7 +108,7 @@ pub fn next_roster(accepted: Roster, export: Export, left_out: Set<Key> = Set())
   // Nothing is withdrawn that's wanted, or whose table has a line that can't be read.
   claim every key: Key {
     if accepted.records.has(key) and not result.records.has(key) {
-      not is_wanted(export, left_out, key) and not export.unreadable.has(key.table)
+      not wanted(export, left_out, key) and not export.unreadable.has(key.table)
     }
   }
 
@@ -115,7 +121,7 @@ pub fn next_roster(accepted: Roster, export: Export, left_out: Set<Key> = Set())
 
   // A record that isn't wanted is never added or changed, and is kept only for those reasons.
   claim every key, record in result.records {
-    is_wanted(export, left_out, key) or accepted.records.get(key) == record
+    wanted(export, left_out, key) or accepted.records.get(key) == record
   }
 
   claim has_reasons(result, accepted, export, left_out)
@@ -143,7 +149,7 @@ pub fn next_roster(accepted: Roster, export: Export, left_out: Set<Key> = Set())
     invariant every done: Key {
       if accepted.records.has(done)
           and not _rest.has(done)
-          and (is_wanted(export, left_out, done) or export.unreadable.has(done.table)) {
+          and (wanted(export, left_out, done) or export.unreadable.has(done.table)) {
         next.records.has(done)
       }
     }
@@ -181,7 +187,7 @@ pub fn next_roster(accepted: Roster, export: Export, left_out: Set<Key> = Set())
 // Each record is wanted, is in doubt, or is needed by a row or by another record.
 spec fn has_reasons(next: Roster, accepted: Roster, export: Export, left_out: Set<Key>) -> Bool {
   every key, _ in next.records {
-    is_wanted(export, left_out, key)
+    wanted(export, left_out, key)
       or in_doubt(accepted, export, left_out, key)
       or is_named_by_row(export, left_out, key)
       or is_parent(next, key)
@@ -200,7 +206,15 @@ fn keep_named(edit next: Roster, accepted: Roster, left_out: Set<Key>, listing: 
       or is_parent(next, key)
   }
 
-  for row in listing.rows() {
+  rows = listing.rows()
+  for at, row in rows {
+    invariant has_only_kept(old next, next, accepted)
+    invariant every done in rows[..at] {
+      every link in done.record.links {
+        if accepted.records.has(link) and not left_out.has(link) { next.records.has(link) }
+      }
+    }
+
     for link in row.record.links {
       if not left_out.has(link) { keep(edit next, accepted, link) }
     }

@@ -3,12 +3,21 @@ import ./export { Export }
 import ./reconcile { sound }
 import ./roster { Key, Record }
 
-pub fn is_pupil_in(grades: [Text], key: Key, record: Record) -> Bool {
-  key.table == :pupils and record.details is [_, _, grade] and grades.has(grade)
+// The record is a pupil's, and has one of `grades` in the column of that name.
+pub spec fn pupil_in(grades: [Text], key: Key, record: Record) -> Bool {
+  any at, column in key.table.detail_columns() {
+    column == "grade" and record.details.get(at) is some(grade) and grades.has(grade)
+  }
 }
 
-pub spec fn row_has_grade(export: Export, grades: [Text], key: Key) -> Bool {
-  export.listings.get(key) is some(listing) and is_pupil_in(grades, key, listing.first.record)
+fn is_pupil_in(grades: [Text], key: Key, record: Record) -> Bool {
+  claim result == pupil_in(grades, key, record)
+
+  key.table == :pupils and record.details.get(2) is some(grade) and grades.has(grade)
+}
+
+spec fn row_has_grade(export: Export, grades: [Text], key: Key) -> Bool {
+  export.listings.get(key) is some(listing) and pupil_in(grades, key, listing.first.record)
 }
 
 // A row that isn't sound is held back whatever grade it seems to have, so it's never left out.
