@@ -418,6 +418,7 @@ fn run(options: Options) -> Exit {
   gone = vanished.find(accepted, export, options.allow_vanished)
   if not gone.is_empty() { fail stop_for_vanished(gone) }
 
+  // These steps lead from the files' bytes to the records that may be withdrawn.
   prove every table: Table, bytes: List<u8> {
     if export.has_file(table, bytes) and not export.unreadable.has(table) {
       is_all_readable(bytes, table)
