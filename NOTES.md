@@ -1,11 +1,7 @@
 # Notes
 
 ## Open questions about the spec
-- **Should `--skip-grade` leave out a row that's held back?** It doesn't, since rule 3 outranks it, and a
-  broken row's grade can't be trusted. The row is held and reported as it is without the option, even
-  if it's new. So offices are still asked to mend rows of a skipped grade.
-- **Should an unreadable line hold back the withdrawal of a record that's left out?** It does, like any
-  other from its table, since the line could be a second row that gives the pupil another grade (rule 2).
+None.
 
 ## Rules that must always hold
 1. No change refers to a record that doesn't exist at that step.
