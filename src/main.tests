@@ -84,6 +84,22 @@ test "rows below a second header aren't read by the first one's order" with scen
   })
 }
 
+test "a second header stops the night, though it's renamed, has an extra comma or is joined on"
+    with scenarios {
+  (joint, line) = each(
+    ("\nid,school_id,grade,given_name,last_name", 3),
+    ("\nid,school_id,grade,given_name,family_name,", 3),
+    ("id,school_id,grade,given_name,family_name", 2),
+  )
+  pupils = "pupils P1,S1,Ann,Lee,3{joint}\nP2,S1,3,Bo,Kim\nP3,S1,PK,Cy,Orr"
+  after_night(oak, () => {
+    untouched = saved_files()
+    expect night(oak[..2] + [pupils[..]] + oak[4..], "--skip-grade PK")
+      == stopped(3, "nothing was accepted: pupils.csv: line {line} is a second header")
+    expect saved_files() == untouched
+  })
+}
+
 test "an input is refused if it's in a folder that the run would remove" with scenarios {
   (folder, is_export) =
     (each("data/reports", "data/reports/in", "data/.pending"), each(true, false))
