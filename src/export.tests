@@ -1,3 +1,4 @@
+import ./model
 import ./samples { export_of }
 
 fn pupil_1(rows: [Str]) -> Listing { export_of(rows).listings[Key { table: :pupils, id: "P1" }] }
@@ -25,4 +26,60 @@ test "a row without a trustworthy id is unreadable" {
     Unreadable { line: 2, reason: "its id is blank" },
     Unreadable { line: 3, reason: "it has 6 cells, not 5" },
   ]
+}
+
+// Checks that a file with this body is refused for the same line as in the model, or else has the
+// same ids and the same unreadable lines.
+fn read_like_model(table: Table, body: [u8]) {
+  bytes = concat([model.header_of(table.name), "\n", body, "\n"])
+  files = Map.of_pairs([("{table.name}", bytes)])
+  refusal = model.second_header(files).map(((_, line)) => "line {line} is a second header")
+
+  var export = Export.empty()
+  export.add_table(table, bytes) catch sheet.Damage(damage) {
+    expect refusal == damage.message()
+    return
+  }
+
+  expect refusal is none
+  expected = model.read(files)
+  expect Set.of(export.listings.keys().map(key => key.id))
+    == Set.of(expected.rows.map(row => row.cells[0]))
+  expect (export.unreadable.get(table) else []).map(bad => bad.line)
+    == expected.unreadable.map(((_, line)) => line)
+}
+
+// What may surround a cell's text.
+table Wrapping | before: Str | after: Str {
+  bare         | ""          | ""
+  padded       | " "         | "\u{a0}"
+  quoted       | "\""        | "\""
+  left_open    | " \" "      | ""
+  left_closed  | ""          | "\""
+  marked       | "\u{feff}"  | ""
+  joined       | "3"         | ""
+  control      | ""          | "\r"
+  last_in_line | ""          | "\n"
+}
+
+// A column's position is taken modulo the number that the table has.
+type Word = column(u8, is_upper: Bool) | other | latin_1
+
+fn Word.bytes(self, table: Table) -> List<u8> {
+  match self {
+    :column(at, is_upper) => {
+      name = copy table.columns()[at % table.columns().size]
+      (if is_upper { name.upper_ascii() } else { name }).into_bytes()
+    }
+    :other => ['x']
+    :latin_1 => [0xeb]
+  }
+}
+
+test "a second header is found in any order, however it's damaged" (
+  table: Table,
+  cells: List<(Word, Wrapping)>,
+) {
+  written = cells.map(((word, around)) => concat([around.before, word.bytes(table), around.after]))
+  read_like_model(table, written.join(","))
 }

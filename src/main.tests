@@ -291,6 +291,16 @@ fn saved_files() -> Map<Text, List<u8>> {
   scenarios.main_host().edit_disk(disk => disk.files.filter((path, _) => path.starts_with("data/")))
 }
 
+// If the model finds a second header, checks that the run stops for it, and changes nothing.
+fn stops_for_header(command: [Text], files: Map<Text, List<u8>>) -> Bool {
+  (table, line) = model.second_header(files) else return false
+  untouched = saved_files()
+  expect run_args(command)
+    == stopped(3, "nothing was accepted: {table}.csv: line {line} is a second header")
+  expect saved_files() == untouched
+  true
+}
+
 // If the model says that schools have vanished, checks that the run stops for just those, and
 // changes nothing. Returns the options that let them go.
 fn pass_vanished(command: [Text], gone: [(Text, Text, Int)]) -> List<Text> {
@@ -374,6 +384,8 @@ fn follow_model(nights: generated.Nights, skips: [Skips; 3]) {
       after = model.after_night(before, tonight)
 
       var command = ["in", "data"] + allowing(drawn.allowed()) + skip_options(tonight.skipped)
+      if stops_for_header(command, drawn.files()) { continue }
+
       gone = model.vanished(before, tonight, drawn.allowed())
       command += pass_vanished(command + ["--confirm={code}"], gone)
 
@@ -787,6 +799,8 @@ fn confirm_one_by_one(
   whole = model.after_night(before, tonight)
 
   var command: List<Text> = ["in", "data", "--per-school"] + skip_options(skipped)
+  if stops_for_header(command, files) { return }
+
   var confirmed = Map<Text, Set<Text>>()
   for round in 0..20 {
     leaving = Map.of(model.withdrawals(before, whole), ((school, _, _)) => {

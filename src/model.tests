@@ -28,7 +28,7 @@ fn parents(name: Str, cells: [Text]) -> List<Text> {
 
 // ## Reading
 
-data Row { name: Text, line: Int, cells: List<Text> }
+pub data Row { name: Text, line: Int, cells: List<Text> }
 
 // An unreadable line is its table and its number. `skipped` has the grades to leave out.
 pub data Export { rows: List<Row>, unreadable: List<(Text, Int)>, skipped: List<Text> }
@@ -64,15 +64,41 @@ fn quoted_lines(lines: [Text], from: Int) -> List<Int> {
 
 fn positions(start: Int, end: Int) -> List<Int> { List.filled_by(end - start, at => start + at) }
 
-fn readable_cells(table: Str, line: [u8]) -> List<Text>? {
+// The table and the number of the first line that stops the night as a second header.
+pub fn second_header(files: Map<Text, List<u8>>) -> (Text, Int)? {
+  for table, bytes in files {
+    for at, line in bytes.lines() {
+      if names_in(table, line) >= 2 and not repeats_header(table, line) { return (table, at + 1) }
+    }
+  }
+
+  none
+}
+
+fn columns_of(table: Str) -> List<Text> { header_of(table).split(',').map(name => "{name}") }
+
+fn names_in(table: Str, line: [u8]) -> Int {
+  text = line.utf8_lossy().trim_prefix("\u{feff}").replace("\"", "")
+  cells = parse(line) else text.split(',').map(cell => "{unicode.trim(cell)}")
+  columns_of(table).count(name => cells.any(cell => cell.lower_ascii() == name))
+}
+
+fn repeats_header(table: Str, line: [u8]) -> Bool {
+  parse(line) is some(cells) and cells.map(cell => cell.lower_ascii()) == columns_of(table)
+}
+
+fn parse(line: [u8]) -> List<Text>? {
   text = try line.utf8()
   if text.chars.any(c => (Int(c) < 32 and c != '\t') or 127 <= Int(c) < 160) { return none }
 
-  cells = (try split(text.trim_prefix("\u{feff}"))).map(cell => "{unicode.trim(cell)}")
-  header = header_of(table).split(',').map(name => "{name}")
-  if cells.size != header.size or cells[0].is_blank() { return none }
+  (try split(text.trim_prefix("\u{feff}"))).map(cell => "{unicode.trim(cell)}")
+}
+
+fn readable_cells(table: Str, line: [u8]) -> List<Text>? {
+  cells = try parse(line)
+  if cells.size != columns_of(table).size or cells[0].is_blank() { return none }
   if table != "schools" and cells.count(cell => cell != "") == 1 { return none }
-  if cells.map(cell => cell.lower_ascii()).sorted() == header.sorted() { none } else { cells }
+  if repeats_header(table, line) { none } else { cells }
 }
 
 // Splits a line at the commas outside quotes. Returns none if a quote is misplaced.

@@ -127,6 +127,11 @@ fn follow_model(nights: [(List<generated.Edit>, List<Text>)]) {
   var accepted = Roster.empty(), expected = model.Records()
   for (edits, grades) in [(List<generated.Edit>(), List<Text>())] + nights {
     files = generated.files(generated.district, edits)
+    if model.second_header(files) is not none {
+      expect export_from(files) fails _
+      continue
+    }
+
     export = export_from(files)
     accepted = next_roster(accepted, export, skipping.left_out(export, grades))
     expected = model.after_night(expected, model.read(files, grades))

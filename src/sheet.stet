@@ -97,6 +97,13 @@ pub fn Sheet.line(self, at: Size) -> Line? {
       and cells == @header.wanted.map(column => parsed[column])
   }
 
+  // No row comes from a line whose cells include two of the columns' names.
+  claim if succeeds and result is some(:cells(_)) and split_line(@lines[at]) is :cells(parsed) {
+    @header.wanted.count(
+      column => parsed.any(cell => cell.equals_no_case_ascii(@header.names[column]))
+    ) < 2
+  }
+
   if at <= @header_at or @lines[at].trim().is_empty() { return none }
   if @quoted.has(at) {
     return :unreadable("it's inside a quoted cell that has line breaks")

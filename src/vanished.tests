@@ -103,6 +103,11 @@ test "agrees with a plain model" (nights: generated.Nights) {
   var accepted = reconcile.next_roster(Roster.empty(), export_from(first))
   var before = model.after_night(Map(), model.read(first))
   for night in nights {
+    if model.second_header(night.files()) is not none {
+      expect export_from(night.files()) fails _
+      continue
+    }
+
     (export, tonight) = (export_from(night.files()), model.read(night.files()))
     found = find(accepted, export, night.allowed())
     expect found.map(gone => ("{gone.table.name}", gone.school, gone.missing))
