@@ -1,7 +1,9 @@
 # Notes
 
 ## Open questions about the spec
-None.
+- **Does "not counting ignored columns" mean their names, or the cells below them?** It's taken as their
+  names, since a second header may put any column anywhere. So `A,Ash,ID,name` under
+  `id,name,state,sort_by` stops the night, though it's a sound row (bug 6 in REVIEWS.md).
 
 ## Rules that must always hold
 1. No change refers to a record that doesn't exist at that step.
@@ -21,6 +23,7 @@ None.
    Once they're written, with or without `--per-school`, it never fits again.
 10. No batch adds a pupil of a skipped grade, or changes a pupil's grade to one.
 11. If no pupil's row has a skipped grade, the night goes exactly as it does without `--skip-grade`.
+12. No record comes from a second header, as README.md defines it.
 
 ## Other rules that a user would notice
 - A line break inside quotes isn't supported, since two stray quotes could then hide every row between

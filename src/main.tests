@@ -77,10 +77,8 @@ test "a table that's missing or cut mid-line stops the night" with scenarios {
 test "rows below a second header aren't read by the first one's order" with scenarios {
   after_night(oak, () => {
     joined = ["pupils id,school_id,family_name,given_name,grade", "pupils P2,S1,Ito,Bo,4"]
-    expect night(oak[..3] + joined + oak[4..]) == stopped(
-      3,
-      "nothing was accepted: pupils.csv: it has a second header, with the columns in another order",
-    )
+    expect night(oak[..3] + joined + oak[4..])
+      == stopped(3, "nothing was accepted: pupils.csv: line 3 is a second header")
   })
 }
 

@@ -9,7 +9,7 @@ pub type Damage =
   | unreadable_header(reason: Text)
   | missing_column(name: Text)
   | repeated_column(name: Text)
-  | reordered_header
+  | second_header(line: Int)
 
 pub fn Damage.message(self) -> Text {
   match self {
@@ -18,7 +18,7 @@ pub fn Damage.message(self) -> Text {
     :unreadable_header(reason) => "its header can't be read: {reason}"
     :missing_column(name) => "it has no column {name}"
     :repeated_column(name) => "it has more than one column {name}"
-    :reordered_header => "it has a second header, with the columns in another order"
+    :second_header(line) => "line {line} is a second header"
   }
 }
 
@@ -105,11 +105,21 @@ pub fn Sheet.line(self, at: Size) -> Line? {
   }
 
   if at <= @header_at or @lines[at].trim().is_empty() { return none }
+
+  // The rows below a second header could have their values in the wrong columns. That's so even if
+  // it seems to be inside a quoted cell, since the quotes may be strays.
+  line = split_line(@lines[at])
+  is_second_header = match line {
+    :cells(cells) => @header.is_named_in(cells) and not @header.is_repeated_in(cells)
+    :unreadable(_) => @header.is_named_in(rough_cells(@lines[at]))
+  }
+
+  if is_second_header { fail Damage.second_header(at + 1) }
   if @quoted.has(at) {
     return :unreadable("it's inside a quoted cell that has line breaks")
   }
 
-  @header.select(split_line(@lines[at]))
+  @header.select(line)
 }
 
 // Passes on each line below the header that isn't blank, with its number.
@@ -144,6 +154,12 @@ fn split_line(bytes: [u8]) -> Line {
   :cells(cells)
 }
 
+// The best guess at the cells of a line that doesn't parse.
+fn rough_cells(bytes: [u8]) -> List<Text> {
+  text = bytes.utf8_lossy().trim_prefix("\u{feff}").replace("\"", "")
+  text.split(',').map(cell => "{unicode.trim(cell)}")
+}
+
 fn is_control(c: Char) -> Bool { c != '\t' and c is '\u{0}'..='\u{1f}' | '\u{7f}'..='\u{9f}' }
 
 // `wanted` has the position in `names` of each column that was asked for.
@@ -173,20 +189,22 @@ fn read_header(line: Line, columns: [Text]) -> Header {
   Header { names, wanted }
 }
 
+// One name isn't enough, since a row may well have an id such as ID.
+fn Header.is_named_in(self, cells: [Text]) -> Bool {
+  @wanted.count(at => cells.any(cell => cell.equals_no_case_ascii(@names[at]))) >= 2
+}
+
+fn Header.is_repeated_in(self, cells: [Text]) -> Bool {
+  cells.size == @names.size and @wanted.all(at => cells[at].equals_no_case_ascii(@names[at]))
+}
+
 fn Header.select(self, line: Line) -> Line {
   :cells(cells) = line else return line
   if cells.size != @names.size {
     return :unreadable("it has {cells.size.with_noun("cell", "cells")}, not {@names.size}")
   }
 
-  if @wanted.all(at => cells[at].equals_no_case_ascii(@names[at])) {
-    return :unreadable("it repeats the header")
-  }
-
-  // The rows below it would have their values in the wrong columns.
-  if @wanted.all(at => cells.any(cell => cell.equals_no_case_ascii(@names[at]))) {
-    fail Damage.reordered_header
-  }
+  if @is_repeated_in(cells) { return :unreadable("it repeats the header") }
 
   :cells(@wanted.map(at => cells[at]))
 }

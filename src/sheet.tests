@@ -71,8 +71,18 @@ test "a joined file gives just what its parts would, or is refused if their orde
   if ann.replace("1", "2").replace("Ann", "Bo") == bo {
     expect lines_of(joined) == ["2: 1|Ann", "3: it repeats the header", "4: 2|Bo"]
   } else {
-    expect lines_of(joined) fails Damage.reordered_header
+    expect lines_of(joined) fails Damage.second_header(3)
   }
+}
+
+test "it takes two different names to make a second header, and an ignored column's doesn't count" {
+  expect lines_of("id,name,note\nID,Idaho,id\n1,Name,note\n") == ["2: ID|Idaho", "3: 1|Name"]
+  expect lines_of("id,name,state,sort_by\nA,Ash,ID,name\n") fails Damage.second_header(2)
+}
+
+test "quotes around a second header don't hide it" {
+  expect lines_of("id,name\n1,\"Ann\nname,id\nBo\",2\nCy,3\n") fails Damage.second_header(3)
+  expect lines_of("id,name\n1,\"Ann\nid,name\n2,Bo\"\n3,Cy\n").last() == "5: 3|Cy"
 }
 
 test "a line in another encoding is unreadable" {
