@@ -98,6 +98,46 @@ test "a second header stops the night, though it's renamed, has an extra comma o
   })
 }
 
+test "no part of an address becomes a school, whatever else is wrong with its quotes"
+    with scenarios {
+  (damaged, count) = each(
+    ("B,Birch, \"Office\n12 High St,Leeds,LS1\nUK\"", 3),
+    ("B,Birch,\"Office\n12 High St,Leeds,LS1\nUK\" ", 3),
+    ("B,\"Birch,x\nC,Cedar,x\nD,Dale,\"Office\n12 High St,Leeds,LS1\nUK\" ", 5),
+  )
+  scenarios.run(main, autostart: false, () => {
+    write_export(oak)
+    write_file("in/schools.csv", "id,name,address\nS1,Oak,x\n{damaged}\nE,Elm,x\n")
+    expect_output(run_command("in data"), 1, [
+      "changes/000001: 7 to add, 0 to change, 0 to withdraw",
+      "reports/: {count} problems",
+    ])
+
+    expect read_file("data/changes/000001/01-add-schools.csv") == "id,name\nS1,Oak\nE,Elm\n"
+  })
+}
+
+test "quotes inside names, a repeated header and a quote that's never closed cost a line each"
+    with scenarios {
+  rows: List<Str> = [
+    "schools ID,Idaho Road",
+    "classes C1,ID,Art",
+    `pupils P1,ID,Ann,O"Lee,3`,
+    "pupils P2,ID,Bo,Kim,3",
+    `pupils P3,ID,Cy,D"Orr,3`,
+    "pupils id,school_id,given_name,family_name,grade",
+    `pupils P4,ID,"Di,Fox,3`,
+    "pupils P5,ID,Ed,Roy,3",
+    "enrollments N2,C1,P2",
+  ]
+  scenarios.run(main, autostart: false, () => {
+    expect_output(night(rows), 1, [
+      "changes/000001: 5 to add, 0 to change, 0 to withdraw",
+      "reports/: 4 problems",
+    ])
+  })
+}
+
 test "an input is refused if it's in a folder that the run would remove" with scenarios {
   (folder, is_export) =
     (each("data/reports", "data/reports/in", "data/.pending"), each(true, false))
