@@ -83,3 +83,28 @@ test "a second header is found in any order, however it's damaged" (
   written = cells.map(((word, around)) => concat([around.before, word.bytes(table), around.after]))
   read_like_model(table, written.join(","))
 }
+
+table Fragment  | text: Str {
+  word          | "a"
+  comma         | ","
+  quote         | "\""
+  space         | " "
+  wide_space    | "\u{a0}"
+  mark          | "\u{feff}"
+  cr            | "\r"
+  opening       | ",\""
+  loose_opening | ", \""
+  quoted_row    | "\n\"8\",\"\"\"Y\"\"\"\n"
+}
+
+test "just the lines inside an open cell are lost to it, however the quotes are placed" (
+  lines: List<(List<Fragment>, Bool)>,
+) {
+  var body = ""
+  for at, (fragments, is_before_row) in lines {
+    for fragment in fragments { body.add(fragment.text) }
+    body.add(if is_before_row { "\nS{at},Oak\n" } else { "\n" })
+  }
+
+  read_like_model(:schools, body)
+}

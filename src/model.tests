@@ -51,15 +51,27 @@ pub fn read(files: Map<Text, List<u8>>, skipped: List<Text> = []) -> Export {
   export
 }
 
-// The positions of the middle lines of each record that has line breaks, starting at `from`.
+// The positions of the lines that an open quoted cell makes unreadable, starting at `from`.
 fn quoted_lines(lines: [Text], from: Int) -> List<Int> {
-  unpaired = positions(from, lines.size).filter(at => lines[at].count("\"") % 2 == 1)
-  [first, last, ..] = unpaired else return []
-  if split(lines[first..last + 1].join("\n").trim_prefix("\u{feff}")) is none {
-    return quoted_lines(lines, last)
+  unmarked = lines.map(line => "{line.trim_prefix("\u{feff}")}")
+  [first, ..] = positions(from, lines.size).filter(at => is_left_open(unmarked[at])) else return []
+  unpaired = positions(first + 1, lines.size).filter(at => lines[at].count("\"") % 2 == 1)
+  [last, ..] = unpaired else return [first]
+
+  ends_row = split(lines[first..last + 1].join("\n").trim_prefix("\u{feff}")) is not none
+  positions(first, last + 1) + quoted_lines(lines, if ends_row { last + 1 } else { last })
+}
+
+// `text` starts where a cell does.
+fn is_left_open(text: Str) -> Bool {
+  var rest: Text = text
+  if unicode.trim(text).strip_prefix("\"") is some(inside) {
+    undoubled = inside.replace("\"\"", "''")
+    closing = undoubled.find('"') else return true
+    rest = inside[closing..]
   }
 
-  positions(first + 1, last) + quoted_lines(lines, last + 1)
+  rest.cut(',').1 is some(others) and is_left_open(others)
 }
 
 fn positions(start: Int, end: Int) -> List<Int> { List.filled_by(end - start, at => start + at) }
