@@ -23,11 +23,12 @@
    Once they're written, with or without `--per-school`, it never fits again.
 10. No batch adds a pupil of a skipped grade, or changes a pupil's grade to one.
 11. If no pupil's row has a skipped grade, the night goes exactly as it does without `--skip-grade`.
-12. No record comes from a second header, as README.md defines it.
+12. No record comes from a second header or a line inside a quoted cell, as README.md defines them.
 
 ## Other rules that a user would notice
-- A line break inside quotes isn't supported, since two stray quotes could then hide every row between
-  them. Every line of such a row is unreadable, and counts as a row for `--counts`.
+- Each line of a row with line breaks inside quotes counts as a row for `--counts`, unless it's blank.
+- The spaces before an opening quote may be any that a cell is trimmed of, such as tabs. Whether a row
+  with line breaks is well-formed depends only on its quotes, and not on how many cells it has.
 - Headers match in any case and order. Cells are trimmed, blank lines are skipped, and ids are
   compared exactly. A byte-order mark at the start of any line is dropped.
 - A line is unreadable if it has a misplaced quote, the wrong number of cells, a blank id, a control

@@ -58,21 +58,44 @@ pub fn open(bytes: [u8], columns: [Text]) -> Sheet {
   Sheet { header, quoted: quoted_lines(lines), lines, header_at }
 }
 
-// Finds the lines between one that opens a quoted cell and the one that closes it. They may look
-// like rows, and may even be rows if both quotes are strays, so they're neither read nor skipped.
+// Finds the lines between one that leaves a quoted cell open and the next with an odd number of
+// quotes, neither of which can parse. They may look like rows, and may even be rows if both quotes
+// are strays, so they're neither read nor skipped.
 fn quoted_lines(lines: [[u8]]) -> Set<Size> {
   var quoted = Set<Size>(), opening: Size? = none
   for at, line in lines {
-    if line.count(byte => byte == '"') % 2 == 0 { continue }
-    if opening is some(first) and is_well_formed(lines[first..at + 1]) {
+    if opening is some(first) {
+      if line.count(byte => byte == '"') % 2 == 0 { continue }
       for inside in first + 1..at { quoted.add(inside) }
       opening = none
-    } else {
-      opening = at
+      if is_well_formed(lines[first..at + 1]) { continue }
     }
+
+    if leaves_cell_open(line) { opening = at }
   }
 
   quoted
+}
+
+// How far into a cell a line has got.
+type Place = start | in_quotes | after_quote | middle
+
+fn leaves_cell_open(line: [u8]) -> Bool {
+  if not line.has('"') { return false }
+
+  var place = Place.start
+  for c in line.utf8_lossy().trim_prefix("\u{feff}").chars { place = place_after(place, c) }
+  place == :in_quotes
+}
+
+fn place_after(place: Place, c: Char) -> Place {
+  match (place, c) {
+    (:in_quotes, '"') => :after_quote
+    (:in_quotes, _) | (:start | :after_quote, '"') => :in_quotes
+    (_, ',') => :start
+    (:start, _) if c.is_space() => :start
+    else => :middle
+  }
 }
 
 // Only the quotes matter here, so a stray CR or a bad byte counts as ordinary text.

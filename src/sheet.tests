@@ -13,10 +13,10 @@ test "columns are found by name, and others are left out" {
     == ["2: 1|Lee, Ann", "4: 2|Bo"]
 }
 
-test "a damaged line costs only itself" {
+test "a damaged line costs only itself, unless it leaves a cell open" {
   expect lines_of("id,name\n1,\"Ann\n2,Bo\n3,C\"y\n4\n5,Lee, Di\nid,name\n6,E\u{0}d\n7,Flo\n") == [
     "2: a quote isn't closed",
-    "3: 2|Bo",
+    "3: it's inside a quoted cell that has line breaks",
     "4: an unquoted cell contains a quote",
     "5: it has 1 cell, not 2",
     "6: it has 3 cells, not 2",
@@ -39,6 +39,21 @@ test "a line of an address isn't a row, even if it has a row's commas" {
 test "two stray quotes that pair up don't hide the rows between them" {
   expect lines_of("id,name\n1,\"Ann\n2,Bo\n3,Cy\"\n")[1]
     == "3: it's inside a quoted cell that has line breaks"
+}
+
+// Whether a sound row is read below `above`, and above a line with one quote.
+fn is_read_below(above: Str) -> Bool {
+  lines_of("id,name\n{above}\n9,Zed\nUK\"\n").any(line => line.ends_with("9|Zed"))
+}
+
+test "only a quote at the start of a cell opens it" {
+  expect not is_read_below(each(`1, "a`, "\u{feff}\"1", `O"Lee,"a`, `1,"a""`, `"1" ,"a`))
+  expect is_read_below(each(`1,O"Lee`, `1,"a" "b`, `1, "a"`, `1,"a,""b"`))
+}
+
+test "the line that ends a cell can open another, unless it ends a well-formed row" {
+  expect is_read_below("1,\"a\nb,\"")
+  expect not is_read_below(each("1,\"a\n2,\"b", "1, \"a\nb,\""))
 }
 
 test "every control character but a tab makes a line unreadable" {
