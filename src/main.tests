@@ -722,6 +722,39 @@ test "a school's code stays spent if the school closes and opens again" with sce
   })
 }
 
+const art_and_band: List<Str> = [
+  "schools A,Ash",
+  "schools B,Birch",
+  "classes C1,A,Art",
+  "classes C2,A,Band",
+  "pupils P1,A,Ann,Lee,3",
+  "pupils P2,A,Bo,Kim,3",
+  "enrollments N1,C1,P1",
+  "enrollments N2,C2,P2",
+]
+
+test "a school's code is spent once another school has made its withdrawal" with scenarios {
+  at_ash = art_and_band + ["classes C3,B,Chess", "enrollments N3,C3,P1"]
+  at_birch = edited(at_ash, ["classes C2,B,Band"])
+  dropped = edited(at_ash, ["enrollments N2"])
+  after_night(at_ash, () => {
+    set_thresholds("A,0\nB,5")
+
+    // Earlier versions showed this code too, and a school may still be waiting with it.
+    code = code_in(per_school(dropped))
+    expect code == "7c4617f31fa0fefd"
+
+    for rows in [at_birch, edited(at_birch, ["enrollments N2"]), at_ash] {
+      expect per_school(rows).exit_code == 0
+    }
+
+    again = per_school(dropped, [code])
+    expect again.exit_code == 5 and code_in(again) != code
+    expect per_school(dropped, [code_in(again)])
+      == CommandResult { stdout: "changes/000005: 0 to add, 0 to change, 1 to withdraw\n" }
+  })
+}
+
 test "neither kind of code stands in for the other" with scenarios {
   rows = edited(ash_and_birch, ["pupils A2"])
   with_ash_and_birch(() => {
