@@ -755,6 +755,58 @@ test "a school's code is spent once another school has made its withdrawal" with
   })
 }
 
+type Side = ash | birch
+
+fn Side.id(self) -> Text {
+  if self == :ash { "A" } else { "B" }
+}
+
+// Which school has a pupil, a class and an enrollment tonight, if either does. The enrollment NY
+// goes wherever its class does.
+data Whereabouts { pupil: Side?, class: Side?, enrollment: Side?, is_confirmed: Bool }
+
+fn Whereabouts.rows(self) -> List<Text> {
+  var rows = ash_and_birch.map(row => copy row)
+  if @pupil is some(side) { rows.push("pupils PX,{side.id()},Cy,Orr,4") }
+  if @enrollment is some(side) { rows.push("enrollments NX,C{side.id()},A1") }
+  if @class is some(side) {
+    rows += ["classes CY,{side.id()},Yoga", "enrollments NY,CY,A1"]
+  }
+
+  rows
+}
+
+test "a code fits until its school or one of its records has a withdrawal, and never after" (
+  nights: [Whereabouts; 12],
+) with scenarios {
+  set_time_limit(120s)
+  with_ash_and_birch(() => {
+    var live = Map<(Text, List<Text>), Text>(), spent = List<Text>()
+    for drawn in nights {
+      (before, after) = (loaded(), records_of(drawn.rows()))
+      shown = school_codes(night_of(drawn.rows(), "--per-school {confirming(spent).join(" ")}"))
+      expect shown.keys() == model.excesses([], before, after).keys()
+      for school, code in shown {
+        leaving = model.own_records(before, school).keys().filter(name => not after.has(name))
+        expect live.get_or_insert((school, leaving.sorted()), code) == code
+      }
+
+      if drawn.is_confirmed {
+        expect run_args(["in", "data", "--per-school"] + confirming(shown.values())).exit_code == 0
+        spent += live.filter_map(((school, leaving), code) => {
+          if shown.has(school) or leaving.any(name => before.has(name) and not after.has(name)) {
+            code
+          } else {
+            none
+          }
+        })
+
+        live.retain((_, code) => not spent.has(code))
+      }
+    }
+  })
+}
+
 test "neither kind of code stands in for the other" with scenarios {
   rows = edited(ash_and_birch, ["pupils A2"])
   with_ash_and_birch(() => {
