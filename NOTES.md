@@ -20,7 +20,7 @@
 8. Confirming schools one at a time on one export, in any order and keeping the earlier codes, until
    none waits, ends in the same accepted records as confirming the whole night.
 9. A school's code fits only that school and exactly its withdrawals, for as long as it waits with them.
-   Once they're written, with or without `--per-school`, it never fits again.
+   Once they're written, with or without `--per-school`, it never fits again, whichever school had them then.
 10. No batch adds a pupil of a skipped grade, or changes a pupil's grade to one.
 11. If no pupil's row has a skipped grade, the night goes exactly as it does without `--skip-grade`.
 12. No record comes from a second header or a line inside a quoted cell, as README.md defines them.
@@ -54,7 +54,8 @@
 - A confirmation isn't remembered. So when two schools' withdrawals each wait for a move to the other,
   neither code does anything alone.
 - Any withdrawal that's written for a school ends all the codes that the school had been given. So a
-  code doesn't cover what's left once some of its withdrawals have been written.
+  code doesn't cover what's left once some of its withdrawals have been written. A withdrawal also ends
+  any other school's code that covered that record.
 - GRADE isn't trimmed, so one with a space around it matches nobody. One that's all spaces is blank.
 - A held enrollment keeps a pupil who's left out only if it was accepted with that pupil. The pupil's
   other enrollments are still withdrawn.

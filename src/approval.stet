@@ -2,6 +2,7 @@
 import codec
 import sha256
 import ./changes { Change }
+import ./recent { Recent }
 import ./roster { Key, Roster, home_school }
 import ./thresholds { Threshold, Thresholds }
 
@@ -70,6 +71,7 @@ pub fn request(
 pub fn school_requests(
   accepted: Roster,
   withdrawn: Tally,
+  recent: Recent,
   changes: [Change],
   thresholds: Thresholds,
   confirmations: [Text],
@@ -78,12 +80,12 @@ pub fn school_requests(
   claim every school: Text {
     (any asked in result { asked.excess.school == school })
       == (loses_too_many(school, accepted, changes, thresholds)
-        and not confirmations.has(own_code(school, accepted, withdrawn, changes)))
+        and not confirmations.has(own_code(school, accepted, withdrawn, recent, changes)))
   }
 
   // The code that's shown is the one that lets it through.
   claim every asked in result {
-    asked.code == own_code(asked.excess.school, accepted, withdrawn, changes)
+    asked.code == own_code(asked.excess.school, accepted, withdrawn, recent, changes)
   }
 
   leaving = group_withdrawals(accepted, changes)
@@ -92,16 +94,16 @@ pub fn school_requests(
   for at, excess in over {
     invariant every asked in requests {
       over.has(asked.excess)
-        and asked.code == own_code(asked.excess.school, accepted, withdrawn, changes)
+        and asked.code == own_code(asked.excess.school, accepted, withdrawn, recent, changes)
         and not confirmations.has(asked.code)
     }
 
     invariant every done in over[..at] {
-      confirmations.has(own_code(done.school, accepted, withdrawn, changes))
+      confirmations.has(own_code(done.school, accepted, withdrawn, recent, changes))
         or any asked in requests { asked.excess.school == done.school }
     }
 
-    code = school_code(excess.school, withdrawn, leaving[excess.school])
+    code = school_code(excess.school, withdrawn, recent, leaving[excess.school])
     if not confirmations.has(code) { requests.push(SchoolRequest { excess, code }) }
   }
 
@@ -206,16 +208,28 @@ fn group_withdrawals(accepted: Roster, changes: [Change]) -> Map<Text, List<Key>
   leaving
 }
 
-pub spec fn own_code(school: Text, accepted: Roster, withdrawn: Tally, changes: [Change]) -> Text {
-  school_code(school, withdrawn, leaving_from(school, accepted, changes))
+pub spec fn own_code(
+  school: Text,
+  accepted: Roster,
+  withdrawn: Tally,
+  recent: Recent,
+  changes: [Change],
+) -> Text {
+  school_code(school, withdrawn, recent, leaving_from(school, accepted, changes))
 }
 
 // A school's tally grows whenever its own withdrawals are written, which ends its earlier codes.
-// Other schools' batches leave that alone, but may reorder the accepted set, hence the sort.
-fn school_code(school: Text, withdrawn: Tally, leaving: [Key]) -> Text {
+// Another school's batch ends only the codes for the records that it withdraws. It may also reorder
+// the accepted set, hence the sort.
+fn school_code(school: Text, withdrawn: Tally, recent: Recent, leaving: [Key]) -> Text {
   var digest = sha256.Sha256.new()
   digest.add("school {school}\n{withdrawn.get(school) else 0}\n")
   for label in leaving.map(key => key.label()).sorted() { digest.add("{label}\n") }
+
+  // Without such a withdrawal, the code has to be the one that earlier versions showed.
+  if leaving.filter_map(key => recent.withdrawn_at(school, key)).max() is some(latest) {
+    digest.add("{latest}\n")
+  }
 
   codec.hex(digest.digest()[..8])
 }

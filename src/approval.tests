@@ -25,7 +25,8 @@ fn asking(ids: [Str], batch: Int = 1, codes: List<Text> = []) -> Request? {
 
 // Returns the code of each school that waits.
 fn asking_each(ids: [Str], withdrawn: Tally = Map(), codes: List<Text> = []) -> Map<Text, Text> {
-  requests = school_requests(roster_of(rows), withdrawn, withdrawing(ids), limits(), codes)
+  requests =
+    school_requests(roster_of(rows), withdrawn, Recent.empty(), withdrawing(ids), limits(), codes)
   Map.of(requests, asked => (asked.excess.school, asked.code))
 }
 
@@ -61,7 +62,7 @@ test "no two sets of withdrawals share a code, even if their ids run together or
       codes.add(code_for(batch, made))
       for school in ["1", "11"] {
         withdrawn: Tally = Map.of_pairs([("1", batch), ("11", batch)])
-        codes.add(school_code(school, withdrawn, made.map(change => change.key)))
+        codes.add(school_code(school, withdrawn, Recent.empty(), made.map(change => change.key)))
       }
     }
   }
@@ -90,5 +91,6 @@ test "a school's code is ended by its own withdrawals, and not by another's" {
 
 test "a school's code doesn't depend on the order of its withdrawals" {
   keys = withdrawing(["P2", "P3"]).map(change => change.key)
-  expect school_code("S1", Map(), keys) == school_code("S1", Map(), keys.reversed())
+  expect school_code("S1", Map(), Recent.empty(), keys)
+    == school_code("S1", Map(), Recent.empty(), keys.reversed())
 }

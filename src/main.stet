@@ -10,6 +10,7 @@ import ./changes { Action, Change }
 import ./counts
 import ./export { Export, is_all_readable, keeps_file, surely_lacks }
 import ./problems
+import ./recent
 import ./reconcile
 import ./reports
 import ./roster { Key, Roster, Table, home_school }
@@ -51,7 +52,7 @@ spec fn is_left_out_tonight(keys: Set<Key>) -> Bool {
 }
 
 // No batch adds a pupil of a skipped grade, or changes a pupil's grade to one.
-claim before store.Store.commit(kept, saved, _, _) {
+claim before store.Store.commit(kept, saved, _, _, _) {
   last cli.read<Options> returned options
     and last changes.between returned made
     and (every key, record in saved.records {
@@ -66,7 +67,7 @@ claim before store.Store.commit(kept, saved, _, _) {
 
 // A run writes at most one batch. The roster that it saves is the one that tonight's export makes
 // of the accepted set, less what waits, and its files hold the changes between the two.
-claim before store.Store.commit(kept, next, _, files) {
+claim before store.Store.commit(kept, next, _, _, files) {
   store.Store.commit never called
     and (any store.open(_) returned opened { identical(opened.accepted, kept.accepted) })
     and last read_export returned tonight
@@ -98,16 +99,24 @@ spec fn is_all_that_may_go(accepted: Roster, reconciled: Roster, saved: Roster) 
 }
 
 // Every batch adds its withdrawals to the tally that the schools' codes depend on.
-claim before store.Store.commit(kept, _, withdrawn, _) {
+claim before store.Store.commit(kept, _, withdrawn, _, _) {
   last changes.between returned made
     and last approval.tally_after(earlier, accepted, counted) returned total
     and identical((earlier, accepted), (kept.accepted.withdrawn, kept.accepted.roster))
     and identical((counted, total), (made, withdrawn))
 }
 
+// It notes them for the other schools' codes too.
+claim before store.Store.commit(kept, _, _, noted, _) {
+  last changes.between returned made
+    and last recent.Recent.after(earlier, accepted, counted) returned later
+    and identical((earlier, accepted), (kept.accepted.recent, kept.accepted.roster))
+    and identical((counted, later), (made, noted))
+}
+
 // A row that fails to parse is never taken as a withdrawal: a record leaves the accepted set only
 // if the bytes of its table's file leave no doubt that it's gone, or that it's left out.
-claim before store.Store.commit(kept, next, _, _) {
+claim before store.Store.commit(kept, next, _, _, _) {
   last cli.read<Options> returned options
     and last read_export returned tonight
     and every key, _ in kept.accepted.roster.records {
@@ -124,7 +133,7 @@ claim before store.Store.commit(kept, next, _, _) {
 
 // Nor does a record leave a table in which its school has no row left, unless the operator named
 // that school. One that's left out still has its own row, which may have moved to another school.
-claim before store.Store.commit(kept, next, _, _) {
+claim before store.Store.commit(kept, next, _, _, _) {
   last cli.read<Options> returned options
     and last read_export returned tonight
     and every key, _ in kept.accepted.roster.records {
@@ -138,7 +147,7 @@ claim before store.Store.commit(kept, next, _, _) {
 
 // Without --per-school, the changes have passed the thresholds that were read, or else the operator
 // gave their code.
-claim before store.Store.commit(kept, _, _, _) {
+claim before store.Store.commit(kept, _, _, _, _) {
   last cli.read<Options> returned options
     and if not options.per_school {
       last read_thresholds returned limits
@@ -152,7 +161,7 @@ claim before store.Store.commit(kept, _, _, _) {
 
 // With it, a school that the whole night would take over its threshold stays exactly as it was,
 // unless the operator gave its own code. No school loses a record that the whole night would keep.
-claim before store.Store.commit(kept, saved, _, _) {
+claim before store.Store.commit(kept, saved, _, _, _) {
   last cli.read<Options> returned options
     and if options.per_school {
       (accepted, withdrawn) = (kept.accepted.roster, kept.accepted.withdrawn)
@@ -164,7 +173,9 @@ claim before store.Store.commit(kept, saved, _, _) {
         and any changes.between(was, now) returned wanted {
           identical((was, now), (accepted, next)) and every school: Text {
             not approval.loses_too_many(school, accepted, wanted, limits)
-              or options.confirm.has(approval.own_code(school, accepted, withdrawn, wanted))
+              or options.confirm.has(
+                approval.own_code(school, accepted, withdrawn, kept.accepted.recent, wanted)
+              )
               or waiting.is_untouched(school, accepted, saved)
           }
         }
@@ -173,7 +184,7 @@ claim before store.Store.commit(kept, saved, _, _) {
 
 // Nothing is saved if a school that the operator didn't name has vanished from tonight's export, or
 // if the export doesn't match the counts that the operator gave.
-claim before store.Store.commit(kept, _, _, _) { is_export_whole(kept.accepted.roster) }
+claim before store.Store.commit(kept, _, _, _, _) { is_export_whole(kept.accepted.roster) }
 claim before store.Store.save_reports(kept, _) { is_export_whole(kept.accepted.roster) }
 
 spec fn is_export_whole(accepted: Roster) -> Bool {
@@ -200,7 +211,7 @@ claim before store.Store.save_reports(kept, files) {
     and lists.is_prefix_of(files)
 }
 
-claim before store.Store.commit(_, _, _, _) { last store.Store.save_reports returned _ }
+claim before store.Store.commit(_, _, _, _, _) { last store.Store.save_reports returned _ }
 
 claim never uses files except [files.read, store.open, store.Store.commit, store.Store.save_reports]
 
@@ -386,7 +397,8 @@ fn accept(kept: store.Store, lists: [File], take next: Roster, made: [Change]) {
   if made.is_empty() { return print("no changes") }
 
   withdrawn = approval.tally_after(kept.accepted.withdrawn, kept.accepted.roster, made)
-  name = kept.commit(next, withdrawn, batch.files(made))
+  noted = kept.accepted.recent.after(kept.accepted.roster, made)
+  name = kept.commit(next, withdrawn, noted, batch.files(made))
   print("changes/{name}: {summary(made.map(change => change.action))}")
 }
 
@@ -448,7 +460,8 @@ fn run(options: Options) -> Exit {
   codes = options.confirm
   var requests = List<SchoolRequest>()
   if options.per_school {
-    requests = approval.school_requests(accepted, kept.accepted.withdrawn, wanted, limits, codes)
+    (withdrawn, noted) = (kept.accepted.withdrawn, kept.accepted.recent)
+    requests = approval.school_requests(accepted, withdrawn, noted, wanted, limits, codes)
   } else if approval.request(accepted, kept.accepted.batch, wanted, limits, codes) is some(asked) {
     kept.save_reports(lists + [reports.withdrawal_list(accepted, wanted)])
     fail stop_for_confirmation(asked)

@@ -200,6 +200,27 @@ test "an accepted set that was saved without a tally of withdrawals is still rea
   })
 }
 
+// What the last version with only a tally saved after withdrawing a third pupil from `oak`.
+const oak_with_only_tally =
+  "g5ZhJqX4xWJCUzEBgbaSbILYXUPRQlMxwLc/giRzwqpgYUNPYWuC2F1D0UJDMcCK1oIkc8KqoQLYXUPRQlMxwLc/"
+    + "YUNBcnSC2F1D0UJQMcCCDoIkc8KqoQLYXUPRQlMxwLc/Y0NBbm5DTGVlQTOC2F1D0UJQMsCCDoIkc8KqoQLYXUPR"
+    + "QlMxwLc/Y0JCb0NJdG9BNILYXUPRQkUxwFCpgiRzwqqiAthdQ9FCQzHAitZCUDHAgg5ggthdQ9FCRTLAUKmCJHPC"
+    + "qqIC2F1D0UJDMcCK1kJQMsCCDmACJdWPSQBjcmMzMg=="
+
+test "a school that was waiting under an earlier version keeps its code" with scenarios {
+  after_night(oak, () => {
+    set_thresholds("")
+    write_file(
+      "data/accepted.bin",
+      codec.from_base64(oak_with_only_tally) else panic("it's base64"),
+    )
+    rows = oak[..5] + ["schools S2,Elm"]
+    expect code_in(per_school(rows)) == "1700f17a20f74f06"
+    expect per_school(rows, ["1700f17a20f74f06"])
+      == CommandResult { stdout: "changes/000004: 0 to add, 0 to change, 1 to withdraw\n" }
+  })
+}
+
 test "each office gets its own problems, until they're mended" with scenarios {
   header = "\u{feff}file,line,id,details,problem\r\n"
   after_night(oak, () => {

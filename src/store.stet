@@ -10,12 +10,18 @@ import io
 import system
 import ./approval { Tally }
 import ./batch { File }
+import ./recent { Recent }
 import ./roster { Roster }
 
 // `batch` counts the batches so far, and `roster` is what they add up to. `withdrawn` counts the
 // records that they took from each school, even one that has closed, and only ever grows. It leaves
-// out the batches of versions that didn't keep it.
-pub data Accepted { batch: Size, roster: Roster, withdrawn: Tally = Map() }
+// out the batches of versions that didn't keep it, and so does `recent`.
+pub data Accepted {
+  batch: Size,
+  roster: Roster,
+  withdrawn: Tally = Map(),
+  recent: Recent = Recent.empty(),
+}
 
 Accepted is Bytes { is_saved = true }
 
@@ -59,13 +65,20 @@ pub fn open(folder: Path) -> Store {
 }
 
 // Accepts `roster`, and returns the name of the batch that holds `files`.
-pub fn Store.commit(self, take roster: Roster, withdrawn: Tally, files: [File]) -> Text {
+pub fn Store.commit(
+  self,
+  take roster: Roster,
+  withdrawn: Tally,
+  take recent: Recent,
+  files: [File],
+) -> Text {
   // This roster is what's saved, under the next number, and only once every file has been written.
   claim before save(folder, saved) {
     folder == @folder
       and saved.batch == @accepted.batch + 1
       and identical(saved.roster, old roster)
       and identical(saved.withdrawn, withdrawn)
+      and identical(saved.recent, old recent)
       and every file in files {
         any io.save(_, contents, _) returned _ { contents == file.text.bytes }
       }
@@ -80,7 +93,7 @@ pub fn Store.commit(self, take roster: Roster, withdrawn: Tally, files: [File]) 
   io.make_folders("{@folder}/.pending/{name}")
   for file in files { io.save("{@folder}/.pending/{name}/{file.name}", file.text) }
 
-  save(@folder, Accepted { batch: number, roster, withdrawn })
+  save(@folder, Accepted { batch: number, roster, withdrawn, recent })
   publish(@folder, number)
   name
 }
