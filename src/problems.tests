@@ -32,6 +32,24 @@ test "both schools hear of a pupil who is listed in each" {
     ]
 }
 
+// Two rows for one id, in either order.
+fn rivals(table_and_id: Str, details: Str) -> List<Text> {
+  rows: List<Text> = ["{table_and_id},S2,{details}", "{table_and_id},S1,{details}"]
+  if each(true, false) { rows.reversed() } else { rows }
+}
+
+// The office and the id of each problem, when these rows follow the two schools'.
+fn offices_of(rows: List<Text>) -> List<Text> {
+  problems_of([school, "schools S2,Elm"] + rows.map(row => row[..]))
+    .map(problem => "{problem.cut(':').0}")
+    .sorted()
+}
+
+test "a class that two schools claim leads to the one that it was accepted with" {
+  expect offices_of(rivals("classes C1", "Art") + [pupil, enrollment])
+    == ["S1 C1", "S1 E1", "S2 C1"]
+}
+
 test "the district hears of what has no known school" {
   expect problems_of([school, "classes C2,S9,Art", "pupils P1"]) == [
     "district : this line can't be read: it has 1 cell, not 5",
