@@ -230,7 +230,13 @@ fn candidates(before: Records, export: Export, name: Text, cells: [Text]) -> Lis
 
   var found = List<Text>()
   for up in parents(name, cells) + parents(name, before.get(name) else cells) {
-    known = export.rows.first_where(row => row.name == up)?.cells else before.get(up) else continue
+    rows = export.rows.filter(row => row.name == up)
+    if Set.of(rows.map(row => parents(up, row.cells))).size > 1 {
+      if before.has(up) { found.push(school_of(before, up)) }
+      continue
+    }
+
+    known = rows.last()?.cells else before.get(up) else continue
     found += candidates(before, export, up, known)
   }
 

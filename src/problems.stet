@@ -220,8 +220,14 @@ fn why_kept(
   if held is some(parent) { "{parent.label()} is held back" } else { "a held record refers to it" }
 }
 
+// What a link leads to. Rows that name different schools have no say in that.
 spec fn known_record(accepted: Roster, export: Export, key: Key) -> Record? {
-  export.listings.get(key)?.first.record else accepted.records.get(key)
+  listing = export.listings.get(key) else return accepted.records.get(key)
+  is_agreed = every school in listing.first.record.links {
+    every rival in listing.rivals { rival.record.links.has(school) }
+  }
+
+  if is_agreed { listing.first.record } else { accepted.records.get(key) }
 }
 
 // The school that a class or a pupil names, if it's in the export or was accepted.

@@ -1,4 +1,5 @@
-import ./samples { export_of, one_school }
+import ./generated { Sample }
+import ./samples { export_from, export_of, one_school }
 import ./skipping
 
 const school = "schools S1,Oak"
@@ -84,4 +85,22 @@ test "an office hears why a record that's left out hasn't been withdrawn" {
       + "pupils.csv has a line that can't be read, which is on the district's list",
     "S1 E1: left out, but not withdrawn: pupil P1 is held back",
   ]
+}
+
+// Who hears of which record, when the district's export has these classes, pupils and enrollments.
+fn heard(edits: [generated.Edit]) -> Set<(Text?, Table, Text, List<Text>)> {
+  accepted = samples.roster_of(generated.district.map(row => row[..]))
+  export = export_from(generated.files(generated.district[..2], edits))
+  found = find(accepted, export, reconcile.next_roster(accepted, export))
+  Set.of(found.map(problem => (problem.school, problem.table, problem.id, problem.details)))
+}
+
+test "the order of the rows never decides which office hears of a problem" (
+  drawn: List<(Sample, u8)>,
+) {
+  // Which lines an open quote makes unreadable does depend on their order.
+  rows = drawn.filter(((sample, _)) => sample.flaw != :stray_quote)
+  shuffled = rows.sorted_by(((_, rank)) => rank)
+  expect heard(rows.map(((sample, _)) => generated.Edit.repeat(sample)))
+    == heard(shuffled.map(((sample, _)) => generated.Edit.repeat(sample)))
 }
