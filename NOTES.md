@@ -24,6 +24,7 @@
 10. No batch adds a pupil of a skipped grade, or changes a pupil's grade to one.
 11. If no pupil's row has a skipped grade, the night goes exactly as it does without `--skip-grade`.
 12. No record comes from a second header or a line inside a quoted cell, as README.md defines them.
+13. The order of rows with one id never decides which office hears of a problem.
 
 ## Other rules that a user would notice
 - Each line of a row with line breaks inside quotes counts as a row for `--counts`, unless it's blank.
@@ -43,6 +44,9 @@
 - A row belongs to the school that its links lead to, through the export or else the accepted set. An
   enrollment's class is tried before its pupil, and then the links that the record was accepted with.
   That school's office gets its problems. If the links lead to no school, they go to the district.
+- For the problem lists, a link to an id whose rows name different schools leads to the school that it
+  was accepted with, or to none if it's new. A blank or unknown school counts as a different one. Each of
+  those rows stays on the list of the school that it names.
 - A row, even if it's held, shows that its school hasn't vanished. For that, an enrollment's pupil
   doesn't count, a held class stays in the school that it had, and a new class whose rows disagree is in
   none. An enrollment with no class to go by counts for the school that it had, if any.

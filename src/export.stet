@@ -12,6 +12,11 @@ pub data Listing { first: Row, rivals: List<Row> = [] }
 
 pub fn Listing.is_broken(self) -> Bool { not @first.blanks.is_empty() or not @rivals.is_empty() }
 
+// A class or a pupil links only to its school, so this says whether its rows name the same one.
+pub fn Listing.agrees_on_links(self) -> Bool {
+  @rivals.all(rival => @first.record.links.all(link => rival.record.links.has(link)))
+}
+
 pub fn Listing.rows(self) -> List<Row> { [@first] + @rivals }
 
 // A line that could stand for any record of its table.

@@ -267,7 +267,12 @@ pub fn office_for(accepted: Roster, export: Export, key: Key, record: Record) ->
 
 fn office_above(accepted: Roster, export: Export, record: Record) -> Text? {
   for link in record.links {
-    parent = export.listings.get(link)?.first.record else accepted.records.get(link) else continue
+    parent = if export.listings.get(link) is some(listing) and listing.agrees_on_links() {
+      listing.first.record
+    } else {
+      accepted.records.get(link) else continue
+    }
+
     if office_for(accepted, export, link, parent) is some(school) { return school }
   }
 

@@ -51,6 +51,17 @@ test "a class that two schools claim leads to the one that it was accepted with"
     == ["S1 C1", "S1 E1", "S2 C1"]
 }
 
+test "so does a pupil, for an enrollment with no class to go by" {
+  expect offices_of(rivals("pupils P1", "Ann,Lee,3") + [class, enrollment, "enrollments E2,C9,P1"])
+    == ["S1 E1", "S1 E2", "S1 P1", "S2 P1"]
+}
+
+test "a new class that two schools claim leads to neither, so the pupil is tried" {
+  others: List<Text> = ["pupils P2,S2,Bo,Ito,4", "enrollments E2,C2,P2", "enrollments E3,C2,P9"]
+  expect offices_of(rivals("classes C2", "Band") + others)
+    == ["S1 C2", "S2 C2", "S2 E2", "district E3"]
+}
+
 test "the district hears of what has no known school" {
   expect problems_of([school, "classes C2,S9,Art", "pupils P1"]) == [
     "district : this line can't be read: it has 1 cell, not 5",
