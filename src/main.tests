@@ -1047,6 +1047,23 @@ test "schools that share left-out records go one by one as a plain model expects
   })
 }
 
+// N2 is held for its pupil's sake, and moves with its class to a school that has no enrollments.
+const band_moved: List<Str> =
+  edited(art_and_band, ["classes C2,B,Band", "pupils P2,A,Bo,,3", "enrollments N2"])
+
+test "a night that moves a held enrollment can be repeated" with scenarios {
+  after_night(art_and_band, () => {
+    expect_output(night(band_moved), 1, [
+      "changes/000002: 0 to add, 1 to change, 0 to withdraw",
+      "reports/: 2 problems",
+    ])
+
+    untouched = saved_files()
+    expect_output(night(band_moved), 1, ["no changes", "reports/: 2 problems"])
+    expect saved_files() == untouched
+  })
+}
+
 const with_pk: List<Str> = ash_and_birch[..4] + [
   "pupils A1,A,Ann,Lee,3",
   "pupils A2,A,Bo,Kim,PK",
