@@ -129,6 +129,42 @@ pub fn Layout.rows(self) -> List<Text> {
   rows.keys()
 }
 
+// One school has two enrollments, one has one, and one has none.
+pub const sparse_district: List<Text> =
+  district[..8] + ["schools 2,Yew", "classes 2,0,Band", "pupils 2,0,Cy,Fox,5", "enrollments 2,2,2"]
+
+pub type Fate = intact | dropped | unlinked | unreadable
+
+// Edits seldom move a class while its enrollments are held, so this draws the fate of many rows.
+pub data Upheaval { moves: [Pick?; 3], pupils: [Fate; 3], enrollments: [Fate; 3] }
+
+pub fn Upheaval.edits(self) -> List<Edit> {
+  var edits = List<Edit>()
+  for at, id in Pick.all {
+    if @moves[at] is some(first) {
+      edits.push(:set(Sample {
+        kind: :classes,
+        id,
+        first,
+        second: :one,
+        grade: :one,
+        flaw: :sound,
+      }))
+    }
+
+    for (kind, fate) in [(Kind.pupils, @pupils[at]), (Kind.enrollments, @enrollments[at])] {
+      match fate {
+        :intact => {}
+        :dropped => edits.push(:drop(kind, id))
+        :unlinked => edits.push(:damage(kind, id, :blank_cell(1)))
+        :unreadable => edits.push(:damage(kind, id, :semicolons))
+      }
+    }
+  }
+
+  edits
+}
+
 // Returns each table's file, from rows such as "pupils 0,0,Ann,Lee,3".
 pub fn files(rows: [Text], edits: [Edit] = []) -> Map<Text, List<u8>> {
   var lines = Kind.all.map(kind => rows.filter_map(row => line_for(kind, row)))

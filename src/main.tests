@@ -461,10 +461,10 @@ fn follow_model(nights: generated.Nights, skips: [Skips; 3]) {
       expect loaded() == after
       expect_reports(lists, [])
 
-      // A held enrollment moves with its class, and may now be missing from another school.
-      gone_now = model.vanished(after, tonight, drawn.allowed() + gone.map(((_, id, _)) => id))
-      command += pass_vanished(command, gone_now)
-      expect run_args(command).stdout.starts_with("no changes\n")
+      untouched = without_reports(saved_files())
+      again = run_args(command)
+      expect again.stdout.starts_with("no changes\n") and again.exit_code == result.exit_code
+      expect without_reports(saved_files()) == untouched
       before = after
     }
   })
@@ -945,6 +945,9 @@ fn confirm_one_by_one(
   var command: List<Text> = ["in", "data", "--per-school"] + skip_options(skipped)
   if stops_for_header(command, files) { return }
 
+  // Only the first run may find that a school has vanished.
+  command += pass_vanished(command, model.vanished(before, tonight, []))
+
   var confirmed = Map<Text, Set<Text>>()
   for round in 0..20 {
     leaving = Map.of(model.withdrawals(before, whole), ((school, _, _)) => {
@@ -953,11 +956,6 @@ fn confirm_one_by_one(
 
     over = model.excesses(limits, before, whole).filter((id, _) => confirmed.get(id) != leaving[id])
     split = model.set_aside(before, whole, over.keys())
-
-    // Only a held record can make a school vanish between two runs on one export.
-    gone = model.vanished(before, tonight, allowed_by(command))
-    expect round == 0 or gone.is_empty() or not model.is_clean(tonight, whole)
-    command += pass_vanished(command, gone)
 
     result = run_args(command)
     after = loaded()
@@ -992,10 +990,6 @@ fn confirm_one_by_one(
   }
 
   panic("the schools never stopped waiting")
-}
-
-fn allowed_by(command: [Text]) -> List<Text> {
-  command.filter_map(word => word.strip_prefix("--allow-vanished=").map(id => copy id))
 }
 
 test "damaged nights go school by school as a plain model expects" (
@@ -1061,6 +1055,21 @@ test "a night that moves a held enrollment can be repeated" with scenarios {
     untouched = saved_files()
     expect_output(night(band_moved), 1, ["no changes", "reports/: 2 problems"])
     expect saved_files() == untouched
+  })
+}
+
+test "however classes move while records are held, no school vanishes on a repeat" (
+  nights: [generated.Upheaval; 4],
+  is_lenient: [Bool; 3],
+  order: [Pick; 3],
+) with scenarios {
+  set_time_limit(120s)
+  limits = Pick.all.map(id => ("{Int(id)}", "{if is_lenient[Int(id)] { 100 } else { 0 }}%"))
+  rows = generated.sparse_district
+  after_night(rows.map(row => row[..]), () => {
+    for drawn in nights {
+      confirm_one_by_one(generated.files(rows, drawn.edits()), limits, order)
+    }
   })
 }
 
