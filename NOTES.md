@@ -4,6 +4,9 @@
 - **Does "not counting ignored columns" mean their names, or the cells below them?** It's taken as their
   names, since a second header may put any column anywhere. So `A,Ash,ID,name` under
   `id,name,state,sort_by` stops the night, though it's a sound row (bug 6 in REVIEWS.md).
+- **Should a stranded enrollment be withdrawn unasked once nothing holds it?** It isn't. If its school
+  still has no enrollment rows, that night stops until `--allow-vanished` names the school. It isn't a
+  repeat, and a school with no row left in a table never loses a record there unasked.
 
 ## Rules that must always hold
 1. No change refers to a record that doesn't exist at that step.
@@ -25,6 +28,7 @@
 11. If no pupil's row has a skipped grade, the night goes exactly as it does without `--skip-grade`.
 12. No record comes from a second header or a line inside a quoted cell, as README.md defines them.
 13. The order of rows with one id never decides which office hears of a problem.
+14. Repeating an accepted run, even with more codes, never finds a vanished school.
 
 ## Other rules that a user would notice
 - Each line of a row with line breaks inside quotes counts as a row for `--counts`, unless it's blank.
@@ -78,8 +82,9 @@
   One that has no checksum is read as it is, and gets one with the next batch.
 - A run refuses an export or counts inside DATA's reports/ or .pending/, since it would remove them.
 - A symbolic link that leads out of EXPORT or DATA is refused.
-- A held enrollment moves with its class, so its new school may count as vanished on the next run,
-  even one that only confirms another school. That run needs `--allow-vanished`.
+- An enrollment stops being stranded once a night is accepted in which it has a row, its school has one
+  in enrollments.csv, or `--allow-vanished` names that school. That's saved even if there's no batch. One
+  that an earlier version stranded isn't known as such, so its school still needs `--allow-vanished`.
 - A second run on the same folder waits for the first.
 - A batch that was accepted just before a crash appears in changes/ when the next run starts.
 - Exports carry no date, so an old one is taken as tonight's, subject to the thresholds.

@@ -52,7 +52,7 @@ spec fn is_left_out_tonight(keys: Set<Key>) -> Bool {
 }
 
 // No batch adds a pupil of a skipped grade, or changes a pupil's grade to one.
-claim before store.Store.commit(kept, saved, _, _, _) {
+claim before store.Store.commit(kept, saved, _, _, _, _) {
   last cli.read<Options> returned options
     and last changes.between returned made
     and (every key, record in saved.records {
@@ -67,7 +67,7 @@ claim before store.Store.commit(kept, saved, _, _, _) {
 
 // A run writes at most one batch. The roster that it saves is the one that tonight's export makes
 // of the accepted set, less what waits, and its files hold the changes between the two.
-claim before store.Store.commit(kept, next, _, _, files) {
+claim before store.Store.commit(kept, next, _, _, _, files) {
   store.Store.commit never called
     and (any store.open(_) returned opened { identical(opened.accepted, kept.accepted) })
     and last read_export returned tonight
@@ -99,7 +99,7 @@ spec fn is_all_that_may_go(accepted: Roster, reconciled: Roster, saved: Roster) 
 }
 
 // Every batch adds its withdrawals to the tally that the schools' codes depend on.
-claim before store.Store.commit(kept, _, withdrawn, _, _) {
+claim before store.Store.commit(kept, _, withdrawn, _, _, _) {
   last changes.between returned made
     and last approval.tally_after(earlier, accepted, counted) returned total
     and identical((earlier, accepted), (kept.accepted.withdrawn, kept.accepted.roster))
@@ -107,7 +107,7 @@ claim before store.Store.commit(kept, _, withdrawn, _, _) {
 }
 
 // It notes them for the other schools' codes too.
-claim before store.Store.commit(kept, _, _, noted, _) {
+claim before store.Store.commit(kept, _, _, noted, _, _) {
   last changes.between returned made
     and last recent.Recent.after(earlier, accepted, counted) returned later
     and identical((earlier, accepted), (kept.accepted.recent, kept.accepted.roster))
@@ -116,7 +116,7 @@ claim before store.Store.commit(kept, _, _, noted, _) {
 
 // A row that fails to parse is never taken as a withdrawal: a record leaves the accepted set only
 // if the bytes of its table's file leave no doubt that it's gone, or that it's left out.
-claim before store.Store.commit(kept, next, _, _, _) {
+claim before store.Store.commit(kept, next, _, _, _, _) {
   last cli.read<Options> returned options
     and last read_export returned tonight
     and every key, _ in kept.accepted.roster.records {
@@ -133,7 +133,7 @@ claim before store.Store.commit(kept, next, _, _, _) {
 
 // Nor does a record leave a table in which its school has no row left, unless the operator named
 // that school. One that's left out still has its own row, which may have moved to another school.
-claim before store.Store.commit(kept, next, _, _, _) {
+claim before store.Store.commit(kept, next, _, _, _, _) {
   last cli.read<Options> returned options
     and last read_export returned tonight
     and every key, _ in kept.accepted.roster.records {
@@ -147,7 +147,7 @@ claim before store.Store.commit(kept, next, _, _, _) {
 
 // Without --per-school, the changes have passed the thresholds that were read, or else the operator
 // gave their code.
-claim before store.Store.commit(kept, _, _, _, _) {
+claim before store.Store.commit(kept, _, _, _, _, _) {
   last cli.read<Options> returned options
     and if not options.per_school {
       last read_thresholds returned limits
@@ -161,7 +161,7 @@ claim before store.Store.commit(kept, _, _, _, _) {
 
 // With it, a school that the whole night would take over its threshold stays exactly as it was,
 // unless the operator gave its own code. No school loses a record that the whole night would keep.
-claim before store.Store.commit(kept, saved, _, _, _) {
+claim before store.Store.commit(kept, saved, _, _, _, _) {
   last cli.read<Options> returned options
     and if options.per_school {
       (accepted, withdrawn) = (kept.accepted.roster, kept.accepted.withdrawn)
@@ -184,14 +184,16 @@ claim before store.Store.commit(kept, saved, _, _, _) {
 
 // Nothing is saved if a school that the operator didn't name has vanished from tonight's export, or
 // if the export doesn't match the counts that the operator gave.
-claim before store.Store.commit(kept, _, _, _, _) { is_export_whole(kept.accepted.roster) }
-claim before store.Store.save_reports(kept, _) { is_export_whole(kept.accepted.roster) }
+claim before store.Store.commit(kept, _, _, _, _, _) { is_export_whole(kept.accepted) }
+claim before store.Store.save_stranded(kept, _) { is_export_whole(kept.accepted) }
+claim before store.Store.save_reports(kept, _) { is_export_whole(kept.accepted) }
 
-spec fn is_export_whole(accepted: Roster) -> Bool {
+spec fn is_export_whole(accepted: store.Accepted) -> Bool {
   last cli.read<Options> returned options
     and last read_export returned tonight
-    and last vanished.find(was, given, allowed) returned gone
-    and identical((was, given), (accepted, tonight))
+    and last vanished.find(was, given, allowed, excused) returned gone
+    and identical((was, given), (accepted.roster, tonight))
+    and (every key in excused { accepted.stranded.has(key) })
     and allowed == options.allow_vanished
     and gone.is_empty()
     and if options.counts is some(named) {
@@ -211,9 +213,15 @@ claim before store.Store.save_reports(kept, files) {
     and lists.is_prefix_of(files)
 }
 
-claim before store.Store.commit(_, _, _, _, _) { last store.Store.save_reports returned _ }
+claim before store.Store.commit(_, _, _, _, _, _) { last store.Store.save_reports returned _ }
 
-claim never uses files except [files.read, store.open, store.Store.commit, store.Store.save_reports]
+claim never uses files except [
+  files.read,
+  store.open,
+  store.Store.commit,
+  store.Store.save_stranded,
+  store.Store.save_reports,
+]
 
 type Grade = Text where not it.is_blank(), "can't be blank"
 
@@ -392,13 +400,16 @@ fn ask_for_code(request: SchoolRequest) {
 }
 
 // The reports go first, so that nothing is accepted without them.
-fn accept(kept: store.Store, lists: [File], take next: Roster, made: [Change]) {
+fn accept(kept: store.Store, lists: [File], take next: Roster, made: [Change], stranded: Set<Key>) {
   kept.save_reports(lists)
-  if made.is_empty() { return print("no changes") }
+  if made.is_empty() {
+    kept.save_stranded(stranded)
+    return print("no changes")
+  }
 
   withdrawn = approval.tally_after(kept.accepted.withdrawn, kept.accepted.roster, made)
   noted = kept.accepted.recent.after(kept.accepted.roster, made)
-  name = kept.commit(next, withdrawn, noted, batch.files(made))
+  name = kept.commit(next, withdrawn, noted, stranded, batch.files(made))
   print("changes/{name}: {summary(made.map(change => change.action))}")
 }
 
@@ -427,7 +438,12 @@ fn run(options: Options) -> Exit {
   if options.counts is some(file) { check_counts(file, export) }
 
   warn_of_unknown_schools(limits, accepted, export)
-  gone = vanished.find(accepted, export, options.allow_vanished)
+  left_out = skipping.left_out(export, options.skip_grade)
+
+  // A stranded record is excused only while it's held, so its school never loses it unasked.
+  excused =
+    kept.accepted.stranded.filter(key => reconcile.is_in_doubt(accepted, export, left_out, key))
+  gone = vanished.find(accepted, export, options.allow_vanished, excused)
   if not gone.is_empty() { fail stop_for_vanished(gone) }
 
   // These steps lead from the files' bytes to the records that may be withdrawn.
@@ -445,7 +461,6 @@ fn run(options: Options) -> Exit {
     }
   }
 
-  left_out = skipping.left_out(export, options.skip_grade)
   next = reconcile.next_roster(accepted, export, left_out)
   prove every key, _ in accepted.records {
     next.records.has(key)
@@ -468,15 +483,17 @@ fn run(options: Options) -> Exit {
   }
 
   if requests.is_empty() {
-    accept(kept, lists, next, wanted)
+    stranded = vanished.stranded(accepted, next, export, options.allow_vanished, excused)
+    accept(kept, lists, next, wanted, stranded)
   } else {
     schools = Set.of(requests.map(request => request.excess.school))
     ahead = waiting.go_ahead(accepted, next, schools)
     made = changes.between(accepted, ahead)
     waits = waiting.explain(accepted, next, schools, ahead, wanted)
+    stranded = vanished.stranded(accepted, ahead, export, options.allow_vanished, excused)
 
     for request in requests { print_excess(request.excess) }
-    accept(kept, lists + reports.waiting_lists(accepted, next, waits), ahead, made)
+    accept(kept, lists + reports.waiting_lists(accepted, next, waits), ahead, made, stranded)
     print("waiting: {summary(waits.map(wait => wait.change.action))}")
   }
 

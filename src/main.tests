@@ -345,6 +345,10 @@ fn run_args(arguments: [Text]) -> CommandResult { run_command(shlex.join(argumen
 
 fn allowing(schools: [Text]) -> List<Text> { schools.map(school => "--allow-vanished={school}") }
 
+fn allowed_by(command: [Text]) -> List<Text> {
+  command.filter_map(word => word.strip_prefix("--allow-vanished=").map(id => copy id))
+}
+
 // All that DATA holds.
 fn saved_files() -> Map<Text, List<u8>> {
   scenarios.main_host().edit_disk(disk => disk.files.filter((path, _) => path.starts_with("data/")))
@@ -436,7 +440,7 @@ fn write_night(drawn: generated.Night, folder: Str = "data") {
 fn follow_model(nights: generated.Nights, skips: [Skips; 3]) {
   after_night(district.map(row => row[..]), () => {
     // The last code stays on the command line, as if it had been left in the nightly job.
-    var before = records_of(district), code = "none"
+    var before = records_of(district), code = "none", stranded = List<Text>()
     for at, drawn in nights {
       write_night(drawn)
       tonight = model.read(drawn.files(), skips[at].grades())
@@ -445,7 +449,7 @@ fn follow_model(nights: generated.Nights, skips: [Skips; 3]) {
       var command = ["in", "data"] + allowing(drawn.allowed()) + skip_options(tonight.skipped)
       if stops_for_header(command, drawn.files()) { continue }
 
-      gone = model.vanished(before, tonight, drawn.allowed())
+      gone = model.vanished(before, tonight, drawn.allowed(), stranded)
       command += pass_vanished(command + ["--confirm={code}"], gone)
 
       excesses = model.excesses(drawn.thresholds(), before, after).values()
@@ -465,6 +469,8 @@ fn follow_model(nights: generated.Nights, skips: [Skips; 3]) {
       again = run_args(command)
       expect again.stdout.starts_with("no changes\n") and again.exit_code == result.exit_code
       expect without_reports(saved_files()) == untouched
+
+      stranded = model.stranded_after(before, after, tonight, allowed_by(command), stranded)
       before = after
     }
   })
@@ -929,8 +935,9 @@ fn expect_waiting_list(school: Str, entries: [model.WaitingEntry]) {
 
 // Runs one export with --per-school until no school waits, and checks each run against the model.
 // The second run repeats the first, and each later one adds the code of a school that `order`
-// picks.
+// picks. `stranded` is the model's, and is carried from one night to the next.
 fn confirm_one_by_one(
+  edit stranded: List<Text>,
   files: Map<Text, List<u8>>,
   limits: [(Text, Text)],
   order: [Pick],
@@ -946,7 +953,7 @@ fn confirm_one_by_one(
   if stops_for_header(command, files) { return }
 
   // Only the first run may find that a school has vanished.
-  command += pass_vanished(command, model.vanished(before, tonight, []))
+  command += pass_vanished(command, model.vanished(before, tonight, [], stranded))
 
   var confirmed = Map<Text, Set<Text>>()
   for round in 0..20 {
@@ -959,6 +966,7 @@ fn confirm_one_by_one(
 
     result = run_args(command)
     after = loaded()
+    stranded = model.stranded_after(before, after, tonight, allowed_by(command), stranded)
     expect after == split.written
     expect over.keys().all(id => model.own_records(after, id) == model.own_records(before, id))
 
@@ -998,7 +1006,10 @@ test "damaged nights go school by school as a plain model expects" (
 ) with scenarios {
   set_time_limit(120s)
   after_night(district.map(row => row[..]), () => {
-    for drawn in nights { confirm_one_by_one(drawn.files(), drawn.thresholds(), order) }
+    var stranded = List<Text>()
+    for drawn in nights {
+      confirm_one_by_one(edit stranded, drawn.files(), drawn.thresholds(), order)
+    }
   })
 }
 
@@ -1010,8 +1021,9 @@ test "schools that share records go one by one as a plain model expects" (
   set_time_limit(120s)
   limits = Pick.all.map(id => ("{Int(id)}", "{if is_lenient[Int(id)] { 50 } else { 0 }}%"))
   after_night(district.map(row => row[..]), () => {
+    var stranded = List<Text>()
     for layout in layouts {
-      confirm_one_by_one(generated.files(layout.rows()), limits, order)
+      confirm_one_by_one(edit stranded, generated.files(layout.rows()), limits, order)
     }
   })
 }
@@ -1023,8 +1035,15 @@ test "damaged nights that skip grades go school by school as a plain model expec
 ) with scenarios {
   set_time_limit(120s)
   after_night(district.map(row => row[..]), () => {
+    var stranded = List<Text>()
     for at, drawn in nights {
-      confirm_one_by_one(drawn.files(), drawn.thresholds(), order, skips[at].grades())
+      confirm_one_by_one(
+        edit stranded,
+        drawn.files(),
+        drawn.thresholds(),
+        order,
+        skips[at].grades(),
+      )
     }
   })
 }
@@ -1035,8 +1054,9 @@ test "schools that share left-out records go one by one as a plain model expects
 ) with scenarios {
   set_time_limit(120s)
   after_night(district.map(row => row[..]), () => {
+    var stranded = List<Text>()
     for (layout, skips) in layouts {
-      confirm_one_by_one(generated.files(layout.rows()), [], order, skips.grades())
+      confirm_one_by_one(edit stranded, generated.files(layout.rows()), [], order, skips.grades())
     }
   })
 }
@@ -1067,9 +1087,73 @@ test "however classes move while records are held, no school vanishes on a repea
   limits = Pick.all.map(id => ("{Int(id)}", "{if is_lenient[Int(id)] { 100 } else { 0 }}%"))
   rows = generated.sparse_district
   after_night(rows.map(row => row[..]), () => {
+    var stranded = List<Text>()
     for drawn in nights {
-      confirm_one_by_one(generated.files(rows, drawn.edits()), limits, order)
+      confirm_one_by_one(edit stranded, generated.files(rows, drawn.edits()), limits, order)
     }
+  })
+}
+
+fn expect_vanished(result: CommandResult, school: Str) {
+  expect_output(result, 3, ["school {school} has no rows left in enrollments.csv: 1 missing"])
+}
+
+test "a stranded enrollment stops no later night, until it would be withdrawn" with scenarios {
+  after_night(art_and_band, () => {
+    expect night(band_moved).exit_code == 1
+    expect night(band_moved + ["pupils P3,A,Cy,Orr,4"]).exit_code == 1
+    expect night(band_moved).exit_code == 1
+
+    mended = edited(band_moved, ["pupils P2,A,Bo,Kim,3"])
+    expect_vanished(night(mended), "B")
+    expect night(mended, "--allow-vanished B").exit_code == 0
+  })
+}
+
+test "a school whose last row really drops out stops the night, though the record is held"
+    with scenarios {
+  (was_stranded, row) = (each(true, false), each("enrollments N2,C2,P2", "enrollments N2,C2,"))
+  after_night(art_and_band, () => {
+    if was_stranded { expect night(band_moved).exit_code == 1 }
+    expect night(band_moved + [row]).exit_code == 1
+    expect_vanished(night(band_moved), "B")
+  })
+}
+
+test "a school that was let off for one night isn't let off for the next" with scenarios {
+  after_night(edited(art_and_band, ["classes C2,B,Band"]), () => {
+    expect night(band_moved, "--allow-vanished B").exit_code == 1
+    expect_vanished(night(band_moved), "B")
+    expect night(band_moved + ["enrollments ???"]).exit_code == 1
+    expect_vanished(night(band_moved), "B")
+  })
+}
+
+test "a night can be repeated if a school's last row has moved away with its class" with scenarios {
+  rows = edited(art_and_band, [
+    "classes C2,B,Band",
+    "pupils P1,A,Ann,,3",
+    "enrollments N1",
+    "enrollments N2,,P2",
+  ])
+  after_night(art_and_band, () => {
+    expect night(rows).exit_code == 1
+    expect_output(night(rows), 1, ["no changes", "reports/: 3 problems"])
+  })
+}
+
+test "whatever fails while an enrollment is stranded or comes back, the night can be run again"
+    with scenarios {
+  set_time_limit(120s)
+  is_back = each(false, true)
+  rows = if is_back { band_moved + ["enrollments N2,C2,P2"] } else { band_moved }
+  after_night(art_and_band, () => {
+    if is_back { expect night(band_moved).exit_code == 1 }
+    write_export(rows)
+    _ = simulate(() => run_command("in data"))
+    expect night(rows).exit_code == 1
+    expect loaded() == records_of(edited(art_and_band, ["classes C2,B,Band"]).map(row => copy row))
+    expect night(band_moved).exit_code == if is_back { 3 } else { 1 }
   })
 }
 

@@ -293,16 +293,43 @@ fn schools_shown(before: Records, export: Export, row: Row) -> List<Text> {
   found
 }
 
+// The missing records of the schools that have no row left in those records' tables, apart from the
+// `stranded` ones that are held.
+fn unexplained(records: Records, export: Export, allowed: [Text], stranded: [Text]) -> List<Text> {
+  held = held_names(records, export)
+  tables.flat_map(table => {
+    rows = export.rows.filter(row => table_of(row.name) == table)
+    present = rows.flat_map(row => schools_shown(records, export, row).first_items(1))
+    records.keys()
+      .filter(name => table_of(name) == table and not rows.any(row => row.name == name))
+      .filter(name => not (stranded.has(name) and held.has(name)))
+      .filter(name => not (present + allowed).has(school_of(records, name)))
+  })
+}
+
+// The records that are stranded once a run has been accepted.
+pub fn stranded_after(
+  before: Records,
+  after: Records,
+  export: Export,
+  allowed: [Text],
+  stranded: [Text],
+) -> List<Text> {
+  earlier = unexplained(before, export, allowed, stranded)
+  unexplained(after, export, allowed, []).filter(name => not earlier.has(name))
+}
+
 // Returns a table, a school and a count of its missing records, for each school that has vanished.
-pub fn vanished(before: Records, export: Export, allowed: [Text]) -> List<(Text, Text, Int)> {
+pub fn vanished(
+  before: Records,
+  export: Export,
+  allowed: [Text],
+  stranded: [Text] = [],
+) -> List<(Text, Text, Int)> {
+  missing = unexplained(before, export, allowed, stranded)
   var found = List<(Text, Text, Int)>()
   for table in tables {
-    rows = export.rows.filter(row => table_of(row.name) == table)
-    present = rows.flat_map(row => schools_shown(before, export, row).first_items(1))
-    losers = before.keys()
-      .filter(name => table_of(name) == table and not rows.any(row => row.name == name))
-      .map(name => school_of(before, name))
-      .filter(school => not present.has(school) and not allowed.has(school))
+    losers = missing.filter(name => table_of(name) == table).map(name => school_of(before, name))
     if losers.size <= export.unreadable.count(((own, _)) => own == table) { continue }
 
     for school in Set.of(losers).keys().sorted() {

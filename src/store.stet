@@ -11,16 +11,18 @@ import system
 import ./approval { Tally }
 import ./batch { File }
 import ./recent { Recent }
-import ./roster { Roster }
+import ./roster { Key, Roster }
 
 // `batch` counts the batches so far, and `roster` is what they add up to. `withdrawn` counts the
 // records that they took from each school, even one that has closed, and only ever grows. It leaves
-// out the batches of versions that didn't keep it, and so does `recent`.
+// out the batches of versions that didn't keep it, and so does `recent`. `stranded` has the records
+// that `vanished.stranded` found in the last run that was accepted, even if it wrote no batch.
 pub data Accepted {
   batch: Size,
   roster: Roster,
   withdrawn: Tally = Map(),
   recent: Recent = Recent.empty(),
+  stranded: Set<Key> = Set(),
 }
 
 Accepted is Bytes { is_saved = true }
@@ -70,6 +72,7 @@ pub fn Store.commit(
   take roster: Roster,
   withdrawn: Tally,
   take recent: Recent,
+  stranded: Set<Key>,
   files: [File],
 ) -> Text {
   // This roster is what's saved, under the next number, and only once every file has been written.
@@ -79,6 +82,7 @@ pub fn Store.commit(
       and identical(saved.roster, old roster)
       and identical(saved.withdrawn, withdrawn)
       and identical(saved.recent, old recent)
+      and saved.stranded == stranded
       and every file in files {
         any io.save(_, contents, _) returned _ { contents == file.text.bytes }
       }
@@ -93,9 +97,18 @@ pub fn Store.commit(
   io.make_folders("{@folder}/.pending/{name}")
   for file in files { io.save("{@folder}/.pending/{name}/{file.name}", file.text) }
 
-  save(@folder, Accepted { batch: number, roster, withdrawn, recent })
+  save(@folder, Accepted { batch: number, roster, withdrawn, recent, stranded })
   publish(@folder, number)
   name
+}
+
+// Accepts a night that has no changes.
+pub fn Store.save_stranded(self, stranded: Set<Key>) {
+  claim before save(folder, saved) {
+    folder == @folder and identical(saved, Accepted { ..@accepted, stranded })
+  }
+
+  if stranded != @accepted.stranded { save(@folder, Accepted { ..@accepted, stranded }) }
 }
 
 // Replaces reports/ as a whole, so that no office is left with an earlier night's list.

@@ -1,10 +1,12 @@
 // Recognizes a school that has dropped out of a table, as one does when an export ends early.
+// Throughout, `excused` has the records that don't count as missing, although they have no row.
 import ./export { Export, Listing }
 import ./problems
 import ./reconcile { sound }
 import ./roster { Key, Record, Roster, Table, home_school }
 
-// `missing` counts the school's accepted records that the table doesn't list under any school.
+// `missing` counts the school's accepted records that the table doesn't list under any school, and
+// that aren't excused.
 pub data Vanished { school: Text, table: Table, missing: Int }
 
 // The school that a row shows to be still in its table. A guess would do for a problem's office,
@@ -67,9 +69,18 @@ pub spec fn has_row_left(school: Text, table: Table, accepted: Roster, export: E
   }
 }
 
-spec fn has_lost_record(school: Text, table: Table, accepted: Roster, export: Export) -> Bool {
+spec fn has_lost_record(
+  school: Text,
+  table: Table,
+  accepted: Roster,
+  export: Export,
+  excused: Set<Key>,
+) -> Bool {
   any key, _ in accepted.records {
-    key.table == table and not export.listings.has(key) and home_school(accepted, key) == school
+    key.table == table
+      and not export.listings.has(key)
+      and not excused.has(key)
+      and home_school(accepted, key) == school
   }
 }
 
@@ -79,21 +90,29 @@ spec fn is_gone(
   accepted: Roster,
   export: Export,
   allowed: [Text],
+  excused: Set<Key>,
 ) -> Bool {
-  has_lost_record(school, table, accepted, export)
+  has_lost_record(school, table, accepted, export, excused)
     and not has_row_left(school, table, accepted, export)
     and not allowed.has(school)
 }
 
 // Finds each school that has lost records from a table and has no row left in it, apart from the
 // schools in `allowed`.
-pub fn find(accepted: Roster, export: Export, allowed: [Text]) -> List<Vanished> {
+pub fn find(
+  accepted: Roster,
+  export: Export,
+  allowed: [Text],
+  excused: Set<Key> = Set(),
+) -> List<Vanished> {
   // No school is blamed wrongly.
-  claim every gone in result { is_gone(gone.school, gone.table, accepted, export, allowed) }
+  claim every gone in result {
+    is_gone(gone.school, gone.table, accepted, export, allowed, excused)
+  }
 
   // None is missed, unless the table has unreadable lines, which hold back its withdrawals anyway.
   claim every table: Table {
-    export.unreadable.has(table) or names_all(result, table, accepted, export, allowed)
+    export.unreadable.has(table) or names_all(result, table, accepted, export, allowed, excused)
   }
 
   // So if none is found, every record that could be withdrawn has a row left from its school.
@@ -101,13 +120,73 @@ pub fn find(accepted: Roster, export: Export, allowed: [Text]) -> List<Vanished>
     every key, _ in accepted.records {
       school = home_school(accepted, key)
       export.listings.has(key)
+        or excused.has(key)
         or export.unreadable.has(key.table)
         or allowed.has(school)
         or has_row_left(school, key.table, accepted, export)
     }
   }
 
-  Table.all.flat_map(table => find_in(table, accepted, export, allowed))
+  Table.all.flat_map(table => find_in(table, accepted, export, allowed, excused))
+}
+
+// The record is one of the missing ones that make its school seem to be gone.
+spec fn is_sign(
+  key: Key,
+  roster: Roster,
+  export: Export,
+  allowed: [Text],
+  excused: Set<Key>,
+) -> Bool {
+  roster.records.has(key)
+    and not export.listings.has(key)
+    and not excused.has(key)
+    and not allowed.has(home_school(roster, key))
+    and not has_row_left(home_school(roster, key), key.table, roster, export)
+}
+
+// A held enrollment moves with its class, so a night's own changes can strand a missing record in a
+// school that has no rows. Afterwards that looks just as if the school's rows had dropped out, so
+// these records have to be remembered. `saved` is what the night makes of the accepted set.
+pub fn stranded(
+  accepted: Roster,
+  saved: Roster,
+  export: Export,
+  allowed: [Text],
+  excused: Set<Key>,
+) -> Set<Key> {
+  // With these excused, the same export shows no sign of a vanished school that it didn't before.
+  claim every key: Key {
+    if is_sign(key, saved, export, allowed, result) {
+      is_sign(key, accepted, export, allowed, excused)
+    }
+  }
+
+  // No record is excused that has a row, or that was such a sign already.
+  claim every key in result {
+    not export.listings.has(key) and not is_sign(key, accepted, export, allowed, excused)
+  }
+
+  found = signs(saved, export, allowed, Set())
+  if found.is_empty() { found } else { found.difference(signs(accepted, export, allowed, excused)) }
+}
+
+fn signs(roster: Roster, export: Export, allowed: [Text], excused: Set<Key>) -> Set<Key> {
+  claim every key: Key {
+    result.has(key) == is_sign(key, roster, export, allowed, excused)
+  }
+
+  var found = Set<Key>()
+  for table in Table.all {
+    gone = gone_schools(table, roster, export, allowed, excused)
+    if gone.is_empty() { continue }
+    for key, _ in roster.records {
+      if key.table != table or export.listings.has(key) or excused.has(key) { continue }
+      if gone.has(roster.school_of(key)) { found.add(key) }
+    }
+  }
+
+  found
 }
 
 spec fn names_all(
@@ -116,19 +195,29 @@ spec fn names_all(
   accepted: Roster,
   export: Export,
   allowed: [Text],
+  excused: Set<Key>,
 ) -> Bool {
   every school: Text {
-    if is_gone(school, table, accepted, export, allowed) {
+    if is_gone(school, table, accepted, export, allowed, excused) {
       any gone in found { gone.school == school and gone.table == table }
     }
   }
 }
 
-fn find_in(table: Table, accepted: Roster, export: Export, allowed: [Text]) -> List<Vanished> {
-  claim every gone in result { is_gone(gone.school, gone.table, accepted, export, allowed) }
-  claim export.unreadable.has(table) or names_all(result, table, accepted, export, allowed)
+fn find_in(
+  table: Table,
+  accepted: Roster,
+  export: Export,
+  allowed: [Text],
+  excused: Set<Key>,
+) -> List<Vanished> {
+  claim every gone in result {
+    is_gone(gone.school, gone.table, accepted, export, allowed, excused)
+  }
 
-  missing = gone_schools(table, accepted, export, allowed)
+  claim export.unreadable.has(table) or names_all(result, table, accepted, export, allowed, excused)
+
+  missing = gone_schools(table, accepted, export, allowed, excused)
 
   // If the unreadable lines could be all the missing rows, those are held back instead.
   unreadable_count = export.unreadable.get(table)?.size else 0
@@ -149,29 +238,40 @@ fn in_order(table: Table, missing: Map<Text, Int>) -> List<Vanished> {
 }
 
 // Counts the missing records of each school that's gone from the table.
-fn gone_schools(table: Table, accepted: Roster, export: Export, allowed: [Text]) -> Map<Text, Int> {
+fn gone_schools(
+  table: Table,
+  accepted: Roster,
+  export: Export,
+  allowed: [Text],
+  excused: Set<Key>,
+) -> Map<Text, Int> {
   claim every school: Text {
-    result.has(school) == is_gone(school, table, accepted, export, allowed)
+    result.has(school) == is_gone(school, table, accepted, export, allowed, excused)
   }
 
   claim every _, count in result { count > 0 }
 
-  var missing = count_missing(table, accepted, export)
+  var missing = count_missing(table, accepted, export, excused)
   missing.retain((school, _) => not allowed.has(school))
-  clear_listed(edit missing, table, accepted, export)
+  if not missing.is_empty() { clear_listed(edit missing, table, accepted, export) }
   missing
 }
 
-fn count_missing(table: Table, accepted: Roster, export: Export) -> Map<Text, Int> {
+fn count_missing(
+  table: Table,
+  accepted: Roster,
+  export: Export,
+  excused: Set<Key>,
+) -> Map<Text, Int> {
   claim every school: Text {
-    result.has(school) == has_lost_record(school, table, accepted, export)
+    result.has(school) == has_lost_record(school, table, accepted, export, excused)
   }
 
   claim every _, count in result { count > 0 }
 
   var missing = Map<Text, Int>()
   for key, _ in accepted.records {
-    if key.table == table and not export.listings.has(key) {
+    if key.table == table and not export.listings.has(key) and not excused.has(key) {
       missing.increment(accepted.school_of(key))
     }
   }

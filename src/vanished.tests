@@ -90,11 +90,12 @@ test "the order of the rows doesn't matter" (added: List<generated.Sample>) {
     == find(accepted, export_from(generated.files([], edits.reversed())), [])
 }
 
-test "a held enrollment that has moved with its class is missing from its new school" {
+test "a held enrollment that has moved with its class is missing there, unless it's excused" {
   export = export_of([school, "schools S2,Elm", "classes C1,S2,Art", "pupils P1,S1,,Lee,3"])
+  next = reconcile.next_roster(one_school(), export)
   expect find(one_school(), export, ["S1"]).is_empty()
-  expect find(reconcile.next_roster(one_school(), export), export, ["S1"])
-    == [Vanished { school: "S2", table: :enrollments, missing: 1 }]
+  expect find(next, export, ["S1"]) == [Vanished { school: "S2", table: :enrollments, missing: 1 }]
+  expect find(next, export, ["S1"], stranded(one_school(), next, export, ["S1"], Set())).is_empty()
 }
 
 test "agrees with a plain model" (nights: generated.Nights) {
