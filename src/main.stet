@@ -439,10 +439,7 @@ fn run(options: Options) -> Exit {
 
   warn_of_unknown_schools(limits, accepted, export)
   left_out = skipping.left_out(export, options.skip_grade)
-
-  // A stranded record is excused only while it's held, so its school never loses it unasked.
-  excused =
-    kept.accepted.stranded.filter(key => reconcile.is_in_doubt(accepted, export, left_out, key))
+  excused = vanished.still_held(kept.accepted.stranded, accepted, export, left_out)
   gone = vanished.find(accepted, export, options.allow_vanished, excused)
   if not gone.is_empty() { fail stop_for_vanished(gone) }
 

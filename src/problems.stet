@@ -267,14 +267,19 @@ pub fn office_for(accepted: Roster, export: Export, key: Key, record: Record) ->
 
 fn office_above(accepted: Roster, export: Export, record: Record) -> Text? {
   for link in record.links {
-    parent = if export.listings.get(link) is some(listing) and listing.agrees_on_links() {
-      listing.first.record
-    } else {
-      accepted.records.get(link) else continue
-    }
-
+    parent = linked_record(accepted, export, link) else continue
     if office_for(accepted, export, link, parent) is some(school) { return school }
   }
 
   none
+}
+
+fn linked_record(accepted: Roster, export: Export, link: Key) -> read Record? {
+  claim result == known_record(accepted, export, link)
+
+  if export.listings.get(link) is some(listing) and listing.agrees_on_links() {
+    return listing.first.record
+  }
+
+  accepted.records.get(link)
 }

@@ -41,7 +41,16 @@ pub fn Recent.after(self, accepted: Roster, changes: [Change]) -> Recent {
 
   now = @now + 1
   var by_school = @by_school, by_record = @by_record
-  for change in changes {
+  for at, change in changes {
+    invariant every school: Text {
+      by_school.get(school)
+        == if loses_any(school, accepted, changes[..at]) { now } else { @by_school.get(school) }
+    }
+
+    invariant every key: Key {
+      by_record.get(key) == if withdraws(changes[..at], key) { now } else { @by_record.get(key) }
+    }
+
     if change.action != :withdraw { continue }
     by_school[accepted.school_of(change.key)] = now
     by_record[change.key] = now
@@ -64,6 +73,10 @@ spec fn loses_any(school: Text, accepted: Roster, changes: [Change]) -> Bool {
 }
 
 fn oldest_loss(accepted: Roster, by_school: Map<Text, Size>, now: Size) -> Size {
+  claim every key, _ in accepted.records {
+    if key.table == :schools { result <= (by_school.get(key.id) else 0) }
+  }
+
   var oldest = now
   for key, _ in accepted.records {
     if key.table == :schools { oldest = min(oldest, by_school.get(key.id) else 0) }

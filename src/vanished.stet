@@ -171,16 +171,39 @@ pub fn stranded(
   if found.is_empty() { found } else { found.difference(signs(accepted, export, allowed, excused)) }
 }
 
+// A stranded record is excused only while it's held, so that its school never loses it unasked.
+pub fn still_held(
+  keys: Set<Key>,
+  accepted: Roster,
+  export: Export,
+  left_out: Set<Key>,
+) -> Set<Key> {
+  claim every key: Key {
+    result.has(key) == (keys.has(key) and reconcile.in_doubt(accepted, export, left_out, key))
+  }
+
+  keys.filter(key => reconcile.is_in_doubt(accepted, export, left_out, key))
+}
+
 fn signs(roster: Roster, export: Export, allowed: [Text], excused: Set<Key>) -> Set<Key> {
   claim every key: Key {
     result.has(key) == is_sign(key, roster, export, allowed, excused)
   }
 
   var found = Set<Key>()
-  for table in Table.all {
+  for at, table in Table.all {
+    invariant every key: Key {
+      found.has(key) == (Int(key.table) < at and is_sign(key, roster, export, allowed, excused))
+    }
+
     gone = gone_schools(table, roster, export, allowed, excused)
     if gone.is_empty() { continue }
     for key, _ in roster.records {
+      invariant every other: Key {
+        is_done = Int(other.table) < at or (other.table == table and not _rest.has(other))
+        found.has(other) == (is_done and is_sign(other, roster, export, allowed, excused))
+      }
+
       if key.table != table or export.listings.has(key) or excused.has(key) { continue }
       if gone.has(roster.school_of(key)) { found.add(key) }
     }
