@@ -153,3 +153,21 @@ enrollments = [row for row in third["enrollments"] if row[2] in staying]
 assert len(pupils) == SCHOOLS * 300
 run(0, *skips, "--confirm", run(4, *skips).stderr.split()[-1])
 load(database, "000005", {**third, "pupils": pupils, "enrollments": enrollments})
+
+# Every class moves to a new school while every enrollment is missing and held. That can be repeated.
+write_export({
+    "schools": third["schools"] + [("NEW", "Academy")],
+    "classes": [(id, "NEW", name) for id, _, name in third["classes"]],
+    "pupils": [(id, school, given, "", grade) for id, school, given, _, grade in pupils],
+    "enrollments": [],
+})
+emptied = [f"--allow-vanished={school}" for school, _ in third["schools"]]
+moved = f"changes/000006: 1 to add, {SCHOOLS * 100} to change, 0 to withdraw\n"
+assert run(1, *emptied).stdout.startswith(moved)
+assert run(1, *emptied).stdout.startswith("no changes\n")
+
+# A second header is found below a file's worth of lines that each leave a cell open.
+Path("export/enrollments.csv").write_text(
+    "id,class_id,pupil_id\n" + 'E1,C1, "P1\n' * (SCHOOLS * 3000) + "pupil_id,id\n"
+)
+assert f"enrollments.csv: line {SCHOOLS * 3000 + 2} is a second header" in run(3).stderr
