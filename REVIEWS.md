@@ -1,4 +1,6 @@
 # Reviews
+Bugs 1 to 5 are fixed, within the limits that README.md gives for second headers and for line breaks inside
+quotes. So is the gap about repeating an accepted night. Bug 6 is one of those limits. Bugs 7 and 8 are open.
 
 ## 2027-01-08, at 1805875
 Two bugs, both in reading a file. Neither is new with `--skip-grade`.
