@@ -49,6 +49,12 @@ fn read_like_model(table: Table, body: [u8]) {
     == expected.unreadable.map(((_, line)) => line)
 }
 
+test "a cell with only a byte-order mark is blank, so this row has nothing but an id" {
+  expect export_of(["enrollments 0,\u{feff},"]).unreadable[:enrollments]
+    == [Unreadable { line: 2, reason: "it has nothing but an id" }]
+  read_like_model(:enrollments, "0,\u{feff},")
+}
+
 // What may surround a cell's text.
 table Wrapping | before: Str | after: Str {
   bare         | ""          | ""

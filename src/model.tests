@@ -109,7 +109,7 @@ fn parse(line: [u8]) -> List<Text>? {
 fn readable_cells(table: Str, line: [u8]) -> List<Text>? {
   cells = try parse(line)
   if cells.size != columns_of(table).size or cells[0].is_blank() { return none }
-  if table != "schools" and cells.count(cell => cell != "") == 1 { return none }
+  if table != "schools" and cells.count(cell => not cell.is_blank()) == 1 { return none }
   if repeats_header(table, line) { none } else { cells }
 }
 
