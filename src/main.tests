@@ -1265,3 +1265,65 @@ test "a pupil who's left out stays as they were while another school waits" with
       == [["withdraw", "pupils.csv", "B1", "Di Fox 3", "waits for enrollment N2"]]
   })
 }
+
+// What's saved after a withdrawal and a stranding, so that every field is in use.
+const band_moved_saved =
+  "hQsET16WYSal+MWDRg2uKEayYkFBAmKC2F1D0UJQM8CCDgICYYLYXUPRQk4ywFCpYkFBAYG2knCC2F1D0UFBwLc/"
+    + "giRzwqpgYUNBc2iC2F1D0UFCwLc/giRzwqpgYUVCaXJjaILYXUPRQkMxwIrWgiRzwqqhAthdQ9FBQcC3P2FDQXJ0"
+    + "gthdQ9FCQzLAitaCJHPCqqEC2F1D0UFCwLc/YURCYW5kgthdQ9FCUDHAgg6CJHPCqqEC2F1D0UFBwLc/Y0NBbm5D"
+    + "TGVlQTOC2F1D0UJOMcBQqYIkc8KqogLYXUPRQkMxwIrWQlAxwIIOYILYXUPRQlAywIIOgiRzwqqhAthdQ9FBQcC3"
+    + "P2NCQm9DS2ltQTOC2F1D0UJOMsBQqYIkc8KqogLYXUPRQkMywIrWQlAywIIOYAKrIAG9AGNyYzMy"
+
+test "accepted.bin keeps its format, and a code that depends on all of its history" with scenarios {
+  after_night(art_and_band + ["pupils P3,A,Cy,Orr,4"], () => {
+    expect night(band_moved).exit_code == 1
+    expect scenarios.read_file_bytes("data/accepted.bin") == codec.from_base64(band_moved_saved)
+
+    set_thresholds("")
+    expect night(band_moved + ["pupils P3,B,Cy,Orr,4"]).exit_code == 1
+    expect code_in(night(band_moved, "--per-school --allow-vanished B")) == "af24ddbc5b1f176a"
+  })
+}
+
+test "a week of nights meets each safeguard in turn" with scenarios {
+  scenarios.run(main, autostart: false, () => {
+    set_thresholds("Z,5")
+    write_export(art_and_band + ["pupils P2,A,Bo,Kim,3"])
+    write_file("in/schools.csv", "\u{feff}id,name\nA,Ash\nB,Birch\n")
+    write_file("in/classes.csv", "Name,room,ID,School_ID\r\nArt,4,C1,A\r\n\r\n Band ,5,C2,A\r\n")
+    first = run_command("in data")
+    expect first.stderr.contains("unknown school: Z")
+    expect_output(first, 0, ["changes/000001: 8 to add, 0 to change, 0 to withdraw"])
+
+    counts = "file,rows\nschools.csv,2\nclasses.csv,2\npupils.csv,2\nenrollments.csv,"
+    write_file("wrong.csv", "{counts}2\n")
+    miscounted = night(band_moved, "--counts wrong.csv")
+    expect miscounted.exit_code == 3 and miscounted.stdout == ""
+    expect miscounted.stderr.contains("it says enrollments.csv has 2 rows, but it has 1")
+
+    write_file("right.csv", "{counts}1\n")
+    expect_output(night(band_moved, "--per-school --counts right.csv"), 1, [
+      "changes/000002: 0 to add, 1 to change, 0 to withdraw",
+      "reports/: 2 problems",
+    ])
+
+    mended = edited(band_moved, ["pupils P2,A,Bo,Kim,3"])
+    expect_vanished(night(mended), "B")
+
+    excess = "school B would lose 1 of its 3 records, and its threshold is 0"
+    whole = night(mended, "--allow-vanished B")
+    expect code_in(whole) == "58411a16e566c1d3"
+    expect_output(whole, 4, [excess])
+
+    own = night(mended, "--allow-vanished B --per-school --confirm {code_in(whole)}")
+    expect code_in(own) == "980270cc07b32d16"
+    expect_output(own, 5, [excess, "no changes", "waiting: 0 to add, 0 to change, 1 to withdraw"])
+
+    confirmed = night(mended, "--allow-vanished B --per-school --confirm {code_in(own)}")
+    expect_output(confirmed, 0, ["changes/000003: 0 to add, 0 to change, 1 to withdraw"])
+
+    write_file("in/pupils.csv", file_of(:pupils, mended).trim_suffix("m,3\n"))
+    cut = run_command("in data")
+    expect cut.exit_code == 3 and cut.stdout == "" and cut.stderr.contains("cut short")
+  })
+}

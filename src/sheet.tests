@@ -67,6 +67,16 @@ test "files that were joined end to end make no false rows or ids" {
   expect lines_of("id,name\n{header}\n\u{feff}1,Ann\n") == ["2: it repeats the header", "3: 1|Ann"]
 }
 
+test "a line loses one byte-order mark, and the file's first line may lose two" {
+  mark = "\u{feff}"
+  expect lines_of("{mark}{mark}id,name\n{mark}{mark}1,Ann\n{mark}\"2\",Bo\n{mark}\n")
+    == ["2: {mark}1|Ann", "3: 2|Bo", "4: it has 0 cells, not 2"]
+  expect lines_of("{mark}{mark}{mark}id,name\n") fails Damage.missing_column("id")
+  expect lines_of("id,name\n{mark}name,id\"\n") fails Damage.second_header(2)
+  expect is_read_below("{mark}\"1\nb\",\"c\nd,\"")
+  expect not is_read_below("{mark}{mark}\"1\",\"a\nb,\"")
+}
+
 test "a second header isn't a row, whatever it calls the columns that are ignored" {
   expect lines_of("id,name,note\nid,name,remark\n1,Ann,\n")
     == ["2: it repeats the header", "3: 1|Ann"]
