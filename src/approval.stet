@@ -1,8 +1,8 @@
 // Decides whether a night's removals have to be confirmed.
 import codec
 import sha256
-import ./changes { Change }
-import ./recent { Recent }
+import ./changes { Change, count_removals, removed_from }
+import ./history { History }
 import ./roster { Key, Roster, home_school }
 import ./thresholds { Threshold, Thresholds }
 
@@ -14,15 +14,6 @@ pub data Request { excesses: List<Excess>, code: Text }
 
 // A school that waits, and its own code.
 pub data SchoolRequest { excess: Excess, code: Text }
-
-// A number of records for each school.
-pub type Tally = Map<Text, Size>
-
-spec fn removed_from(school: Text, accepted: Roster, changes: [Change]) -> Int {
-  changes.count(
-    change => change.action == :withdraw and home_school(accepted, change.key) == school
-  )
-}
 
 spec fn held_by(school: Text, accepted: Roster) -> Int {
   accepted.records.keys().count(key => home_school(accepted, key) == school)
@@ -67,11 +58,10 @@ pub fn request(
   if confirmations.has(code) { none } else { Request { excesses: over, code } }
 }
 
-// Returns the schools that have to wait, by id. `withdrawn` counts what earlier batches withdrew.
+// Returns the schools that have to wait, by id.
 pub fn school_requests(
   accepted: Roster,
-  withdrawn: Tally,
-  recent: Recent,
+  history: History,
   changes: [Change],
   thresholds: Thresholds,
   confirmations: [Text],
@@ -80,12 +70,12 @@ pub fn school_requests(
   claim every school: Text {
     (any asked in result { asked.excess.school == school })
       == (loses_too_many(school, accepted, changes, thresholds)
-        and not confirmations.has(own_code(school, accepted, withdrawn, recent, changes)))
+        and not confirmations.has(own_code(school, accepted, history, changes)))
   }
 
   // The code that's shown is the one that lets it through.
   claim every asked in result {
-    asked.code == own_code(asked.excess.school, accepted, withdrawn, recent, changes)
+    asked.code == own_code(asked.excess.school, accepted, history, changes)
   }
 
   leaving = group_withdrawals(accepted, changes)
@@ -94,32 +84,20 @@ pub fn school_requests(
   for at, excess in over {
     invariant every asked in requests {
       over.has(asked.excess)
-        and asked.code == own_code(asked.excess.school, accepted, withdrawn, recent, changes)
+        and asked.code == own_code(asked.excess.school, accepted, history, changes)
         and not confirmations.has(asked.code)
     }
 
     invariant every done in over[..at] {
-      confirmations.has(own_code(done.school, accepted, withdrawn, recent, changes))
+      confirmations.has(own_code(done.school, accepted, history, changes))
         or any asked in requests { asked.excess.school == done.school }
     }
 
-    code = school_code(excess.school, withdrawn, recent, leaving[excess.school])
+    code = school_code(excess.school, history, leaving[excess.school])
     if not confirmations.has(code) { requests.push(SchoolRequest { excess, code }) }
   }
 
   requests
-}
-
-// Returns `withdrawn` as it is once `changes` have been written.
-pub fn tally_after(withdrawn: Tally, accepted: Roster, changes: [Change]) -> Tally {
-  claim every school: Text {
-    (result.get(school) else 0)
-      == (withdrawn.get(school) else 0) + removed_from(school, accepted, changes)
-  }
-
-  var total = count_removals(accepted, changes)
-  for school, earlier in withdrawn { total.get_or_insert(school, 0) += earlier }
-  total
 }
 
 fn excesses(accepted: Roster, changes: [Change], thresholds: Thresholds) -> List<Excess> {
@@ -140,23 +118,6 @@ fn excesses(accepted: Roster, changes: [Change], thresholds: Thresholds) -> List
   }
 
   over.sorted_by(excess => excess.school[..])
-}
-
-fn count_removals(accepted: Roster, changes: [Change]) -> Map<Text, Size> {
-  claim every school: Text {
-    (result.get(school) else 0) == removed_from(school, accepted, changes)
-  }
-
-  var counts = Map<Text, Size>()
-  for at, change in changes {
-    invariant every school: Text {
-      (counts.get(school) else 0) == removed_from(school, accepted, changes[..at])
-    }
-
-    if change.action == :withdraw { counts.get_or_insert(accepted.school_of(change.key), 0) += 1 }
-  }
-
-  counts
 }
 
 fn count_holdings(accepted: Roster) -> Map<Text, Size> {
@@ -208,26 +169,20 @@ fn group_withdrawals(accepted: Roster, changes: [Change]) -> Map<Text, List<Key>
   leaving
 }
 
-pub spec fn own_code(
-  school: Text,
-  accepted: Roster,
-  withdrawn: Tally,
-  recent: Recent,
-  changes: [Change],
-) -> Text {
-  school_code(school, withdrawn, recent, leaving_from(school, accepted, changes))
+pub spec fn own_code(school: Text, accepted: Roster, history: History, changes: [Change]) -> Text {
+  school_code(school, history, leaving_from(school, accepted, changes))
 }
 
-// A school's tally grows whenever its own withdrawals are written, which ends its earlier codes.
+// A school's total grows whenever its own withdrawals are written, which ends its earlier codes.
 // Another school's batch ends only the codes for the records that it withdraws. It may also reorder
 // the accepted set, hence the sort.
-fn school_code(school: Text, withdrawn: Tally, recent: Recent, leaving: [Key]) -> Text {
+fn school_code(school: Text, history: History, leaving: [Key]) -> Text {
   var digest = sha256.Sha256.new()
-  digest.add("school {school}\n{withdrawn.get(school) else 0}\n")
+  digest.add("school {school}\n{history.total(school)}\n")
   for label in leaving.map(key => key.label()).sorted() { digest.add("{label}\n") }
 
   // Without such a withdrawal, the code has to be the one that earlier versions showed.
-  if leaving.filter_map(key => recent.withdrawn_at(school, key)).max() is some(latest) {
+  if leaving.filter_map(key => history.withdrawn_at(school, key)).max() is some(latest) {
     digest.add("{latest}\n")
   }
 

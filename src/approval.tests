@@ -24,9 +24,12 @@ fn asking(ids: [Str], batch: Int = 1, codes: List<Text> = []) -> Request? {
 }
 
 // Returns the code of each school that waits.
-fn asking_each(ids: [Str], withdrawn: Tally = Map(), codes: List<Text> = []) -> Map<Text, Text> {
-  requests =
-    school_requests(roster_of(rows), withdrawn, Recent.empty(), withdrawing(ids), limits(), codes)
+fn asking_each(
+  ids: [Str],
+  history: History = History {},
+  codes: List<Text> = [],
+) -> Map<Text, Text> {
+  requests = school_requests(roster_of(rows), history, withdrawing(ids), limits(), codes)
   Map.of(requests, asked => (asked.excess.school, asked.code))
 }
 
@@ -61,8 +64,8 @@ test "no two sets of withdrawals share a code, even if their ids run together or
 
       codes.add(code_for(batch, made))
       for school in ["1", "11"] {
-        withdrawn: Tally = Map.of_pairs([("1", batch), ("11", batch)])
-        codes.add(school_code(school, withdrawn, Recent.empty(), made.map(change => change.key)))
+        history = History { totals: Map.of_pairs([("1", batch), ("11", batch)]) }
+        codes.add(school_code(school, history, made.map(change => change.key)))
       }
     }
   }
@@ -82,15 +85,14 @@ test "a school's code confirms only that school, and exactly its withdrawals" {
 
 test "a school's code is ended by its own withdrawals, and not by another's" {
   codes = asking_each(["P2", "P3"]).values()
-  others = tally_after(Map(), roster_of(rows), withdrawing(["E1"]))
+  others = History {}.after(roster_of(rows), withdrawing(["E1"]))
   expect asking_each(["P2", "P3"], others, codes).is_empty()
 
-  own = tally_after(others, roster_of(rows), withdrawing(["P2", "P3"]))
+  own = others.after(roster_of(rows), withdrawing(["P2", "P3"]))
   expect asking_each(["P2", "P3"], own, codes).keys() == ["S1"]
 }
 
 test "a school's code doesn't depend on the order of its withdrawals" {
   keys = withdrawing(["P2", "P3"]).map(change => change.key)
-  expect school_code("S1", Map(), Recent.empty(), keys)
-    == school_code("S1", Map(), Recent.empty(), keys.reversed())
+  expect school_code("S1", History {}, keys) == school_code("S1", History {}, keys.reversed())
 }

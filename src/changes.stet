@@ -1,5 +1,5 @@
 // Works out the changes from one roster to the next, in an order that's safe to apply.
-import ./roster { Key, Record, Roster, Table }
+import ./roster { Key, Record, Roster, Table, home_school }
 
 pub type Action = add | change | withdraw
 
@@ -137,4 +137,28 @@ spec fn has_reached(step: Int, before: Roster, after: Roster, changes: [Change])
     and every key: Key {
       record_after(before, changes, key) == record_at(step, before, after, key)
     }
+}
+
+pub spec fn removed_from(school: Text, accepted: Roster, changes: [Change]) -> Int {
+  changes.count(
+    change => change.action == :withdraw and home_school(accepted, change.key) == school
+  )
+}
+
+// Counts the withdrawals from each school that has any.
+pub fn count_removals(accepted: Roster, changes: [Change]) -> Map<Text, Size> {
+  claim every school: Text {
+    (result.get(school) else 0) == removed_from(school, accepted, changes)
+  }
+
+  var counts = Map<Text, Size>()
+  for at, change in changes {
+    invariant every school: Text {
+      (counts.get(school) else 0) == removed_from(school, accepted, changes[..at])
+    }
+
+    if change.action == :withdraw { counts.get_or_insert(accepted.school_of(change.key), 0) += 1 }
+  }
+
+  counts
 }

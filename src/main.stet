@@ -9,8 +9,8 @@ import ./batch { File }
 import ./changes { Action, Change }
 import ./counts
 import ./export { Export, is_all_readable, keeps_file, surely_lacks }
+import ./history
 import ./problems
-import ./recent
 import ./reconcile
 import ./reports
 import ./roster { Key, Roster, Table, home_school }
@@ -52,10 +52,10 @@ spec fn is_left_out_tonight(keys: Set<Key>) -> Bool {
 }
 
 // No batch adds a pupil of a skipped grade, or changes a pupil's grade to one.
-claim before store.Store.commit(kept, saved, _, _, _, _) {
+claim before store.Store.commit(kept, saved, _) {
   last cli.read<Options> returned options
     and last changes.between returned made
-    and (every key, record in saved.records {
+    and (every key, record in saved.roster.records {
       not skipping.pupil_in(options.skip_grade, key, record)
         or kept.accepted.roster.records.get(key) == record
     })
@@ -67,15 +67,15 @@ claim before store.Store.commit(kept, saved, _, _, _, _) {
 
 // A run writes at most one batch. The roster that it saves is the one that tonight's export makes
 // of the accepted set, less what waits, and its files hold the changes between the two.
-claim before store.Store.commit(kept, next, _, _, _, files) {
+claim before store.Store.commit(kept, saved, files) {
   store.Store.commit never called
     and (any store.open(_) returned opened { identical(opened.accepted, kept.accepted) })
     and last read_export returned tonight
     and last reconcile.next_roster(accepted, given, _) returned reconciled
     and identical((accepted, given), (kept.accepted.roster, tonight))
-    and is_all_that_may_go(accepted, reconciled, next)
+    and is_all_that_may_go(accepted, reconciled, saved.roster)
     and last changes.between(was, now) returned made
-    and identical((was, now), (accepted, next))
+    and identical((was, now), (accepted, saved.roster))
     and batch.files(made) returned files
 }
 
@@ -98,29 +98,21 @@ spec fn is_all_that_may_go(accepted: Roster, reconciled: Roster, saved: Roster) 
     }
 }
 
-// Every batch adds its withdrawals to the tally that the schools' codes depend on.
-claim before store.Store.commit(kept, _, withdrawn, _, _, _) {
+// Every batch adds its withdrawals to the history that the schools' codes depend on.
+claim before store.Store.commit(kept, saved, _) {
   last changes.between returned made
-    and last approval.tally_after(earlier, accepted, counted) returned total
-    and identical((earlier, accepted), (kept.accepted.withdrawn, kept.accepted.roster))
-    and identical((counted, total), (made, withdrawn))
-}
-
-// It notes them for the other schools' codes too.
-claim before store.Store.commit(kept, _, _, noted, _, _) {
-  last changes.between returned made
-    and last recent.Recent.after(earlier, accepted, counted) returned later
-    and identical((earlier, accepted), (kept.accepted.recent, kept.accepted.roster))
-    and identical((counted, later), (made, noted))
+    and last history.History.after(earlier, accepted, counted) returned later
+    and identical((earlier, accepted), (kept.accepted.history, kept.accepted.roster))
+    and identical((counted, later), (made, saved.history))
 }
 
 // A row that fails to parse is never taken as a withdrawal: a record leaves the accepted set only
 // if the bytes of its table's file leave no doubt that it's gone, or that it's left out.
-claim before store.Store.commit(kept, next, _, _, _, _) {
+claim before store.Store.commit(kept, saved, _) {
   last cli.read<Options> returned options
     and last read_export returned tonight
     and every key, _ in kept.accepted.roster.records {
-      next.records.has(key) or any read_table(_, table) returned bytes {
+      saved.roster.records.has(key) or any read_table(_, table) returned bytes {
         table == key.table
           and if skipping.is_left_out(tonight, options.skip_grade, key) {
             is_all_readable(bytes, table)
@@ -133,12 +125,12 @@ claim before store.Store.commit(kept, next, _, _, _, _) {
 
 // Nor does a record leave a table in which its school has no row left, unless the operator named
 // that school. One that's left out still has its own row, which may have moved to another school.
-claim before store.Store.commit(kept, next, _, _, _, _) {
+claim before store.Store.commit(kept, saved, _) {
   last cli.read<Options> returned options
     and last read_export returned tonight
     and every key, _ in kept.accepted.roster.records {
       school = home_school(kept.accepted.roster, key)
-      next.records.has(key)
+      saved.roster.records.has(key)
         or skipping.is_left_out(tonight, options.skip_grade, key)
         or options.allow_vanished.has(school)
         or vanished.has_row_left(school, key.table, kept.accepted.roster, tonight)
@@ -147,7 +139,7 @@ claim before store.Store.commit(kept, next, _, _, _, _) {
 
 // Without --per-school, the changes have passed the thresholds that were read, or else the operator
 // gave their code.
-claim before store.Store.commit(kept, _, _, _, _, _) {
+claim before store.Store.commit(kept, _, _) {
   last cli.read<Options> returned options
     and if not options.per_school {
       last read_thresholds returned limits
@@ -161,22 +153,22 @@ claim before store.Store.commit(kept, _, _, _, _, _) {
 
 // With it, a school that the whole night would take over its threshold stays exactly as it was,
 // unless the operator gave its own code. No school loses a record that the whole night would keep.
-claim before store.Store.commit(kept, saved, _, _, _, _) {
+claim before store.Store.commit(kept, saved, _) {
   last cli.read<Options> returned options
     and if options.per_school {
-      (accepted, withdrawn) = (kept.accepted.roster, kept.accepted.withdrawn)
+      accepted = kept.accepted.roster
       last read_thresholds returned limits
         and last reconcile.next_roster returned next
         and (every key, _ in accepted.records {
-          saved.records.has(key) or not next.records.has(key)
+          saved.roster.records.has(key) or not next.records.has(key)
         })
         and any changes.between(was, now) returned wanted {
           identical((was, now), (accepted, next)) and every school: Text {
             not approval.loses_too_many(school, accepted, wanted, limits)
               or options.confirm.has(
-                approval.own_code(school, accepted, withdrawn, kept.accepted.recent, wanted)
+                approval.own_code(school, accepted, kept.accepted.history, wanted)
               )
-              or waiting.is_untouched(school, accepted, saved)
+              or waiting.is_untouched(school, accepted, saved.roster)
           }
         }
     }
@@ -184,7 +176,7 @@ claim before store.Store.commit(kept, saved, _, _, _, _) {
 
 // Nothing is saved if a school that the operator didn't name has vanished from tonight's export, or
 // if the export doesn't match the counts that the operator gave.
-claim before store.Store.commit(kept, _, _, _, _, _) { is_export_whole(kept.accepted) }
+claim before store.Store.commit(kept, _, _) { is_export_whole(kept.accepted) }
 claim before store.Store.save_stranded(kept, _) { is_export_whole(kept.accepted) }
 claim before store.Store.save_reports(kept, _) { is_export_whole(kept.accepted) }
 
@@ -213,7 +205,7 @@ claim before store.Store.save_reports(kept, files) {
     and lists.is_prefix_of(files)
 }
 
-claim before store.Store.commit(_, _, _, _, _, _) { last store.Store.save_reports returned _ }
+claim before store.Store.commit(_, _, _) { last store.Store.save_reports returned _ }
 
 claim never uses files except [
   files.read,
@@ -407,10 +399,15 @@ fn accept(kept: store.Store, lists: [File], take next: Roster, made: [Change], s
     return print("no changes")
   }
 
-  withdrawn = approval.tally_after(kept.accepted.withdrawn, kept.accepted.roster, made)
-  noted = kept.accepted.recent.after(kept.accepted.roster, made)
-  name = kept.commit(next, withdrawn, noted, stranded, batch.files(made))
-  print("changes/{name}: {summary(made.map(change => change.action))}")
+  saved = store.Accepted {
+    batch: kept.accepted.batch + 1,
+    roster: next,
+    history: kept.accepted.history.after(kept.accepted.roster, made),
+    stranded,
+  }
+
+  kept.commit(saved, batch.files(made))
+  print("changes/{store.batch_name(saved.batch)}: {summary(made.map(change => change.action))}")
 }
 
 fn run(options: Options) -> Exit {
@@ -472,8 +469,7 @@ fn run(options: Options) -> Exit {
   codes = options.confirm
   var requests = List<SchoolRequest>()
   if options.per_school {
-    (withdrawn, noted) = (kept.accepted.withdrawn, kept.accepted.recent)
-    requests = approval.school_requests(accepted, withdrawn, noted, wanted, limits, codes)
+    requests = approval.school_requests(accepted, kept.accepted.history, wanted, limits, codes)
   } else if approval.request(accepted, kept.accepted.batch, wanted, limits, codes) is some(asked) {
     kept.save_reports(lists + [reports.withdrawal_list(accepted, wanted)])
     fail stop_for_confirmation(asked)

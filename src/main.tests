@@ -1,5 +1,4 @@
 // These tests run the real main on a simulated machine.
-import bytes as encoding
 import codec
 import csv
 import sha256
@@ -179,8 +178,7 @@ test "damage to any byte of the accepted set is noticed" with scenarios {
 
 test "an accepted set that was saved without a checksum is still read" with scenarios {
   after_night(oak, () => {
-    accepted = store.Accepted { batch: 1, roster: samples.roster_of(oak) }
-    write_file("data/accepted.bin", encoding.encode(accepted))
+    write_file("data/accepted.bin", store.without_trailer(1, samples.roster_of(oak)))
     expect night(oak) == CommandResult { stdout: "no changes\n" }
   })
 }

@@ -8,24 +8,29 @@ import crc
 import file_trees
 import io
 import system
-import ./approval { Tally }
 import ./batch { File }
-import ./recent { Recent }
+import ./history { History, Stamps }
 import ./roster { Key, Roster }
 
-// `batch` counts the batches so far, and `roster` is what they add up to. `withdrawn` counts the
-// records that they took from each school, even one that has closed, and only ever grows. It leaves
-// out the batches of versions that didn't keep it, and so does `recent`. `stranded` has the records
-// that `vanished.stranded` found in the last run that was accepted, even if it wrote no batch.
+// `batch` counts the batches so far, and `roster` is what they add up to. `stranded` has the
+// records that the last accepted run left stranded, even if it wrote no batch.
 pub data Accepted {
   batch: Size,
   roster: Roster,
-  withdrawn: Tally = Map(),
-  recent: Recent = Recent.empty(),
+  history: History = History {},
   stranded: Set<Key> = Set(),
 }
 
-Accepted is Bytes { is_saved = true }
+// How accepted.bin holds that. The two parts of the history came in different versions.
+data Layout {
+  batch: Size,
+  roster: Roster,
+  withdrawn: Map<Text, Size> = Map(),
+  recent: Stamps = Stamps.empty(),
+  stranded: Set<Key> = Set(),
+}
+
+Layout is Bytes { is_saved = true }
 
 pub table StoreError | message: Str {
   damaged            | "accepted.bin is damaged"
@@ -66,40 +71,27 @@ pub fn open(folder: Path) -> Store {
   Store { folder, lock, accepted }
 }
 
-// Accepts `roster`, and returns the name of the batch that holds `files`.
-pub fn Store.commit(
-  self,
-  take roster: Roster,
-  withdrawn: Tally,
-  take recent: Recent,
-  stranded: Set<Key>,
-  files: [File],
-) -> Text {
-  // This roster is what's saved, under the next number, and only once every file has been written.
-  claim before save(folder, saved) {
-    folder == @folder
-      and saved.batch == @accepted.batch + 1
-      and identical(saved.roster, old roster)
-      and identical(saved.withdrawn, withdrawn)
-      and identical(saved.recent, old recent)
-      and saved.stranded == stranded
-      and every file in files {
-        any io.save(_, contents, _) returned _ { contents == file.text.bytes }
-      }
+// Accepts `saved`, whose batch is made of `files`.
+pub fn Store.commit(self, saved: Accepted, files: [File]) {
+  proved require saved.batch == @accepted.batch + 1
+
+  // Just that is saved, and only once every file has been written.
+  claim before save(folder, given) {
+    folder == @folder and identical(given, saved) and every file in files {
+      any io.save(_, contents, _) returned _ { contents == file.text.bytes }
+    }
   }
 
   // The batch comes into view only after that.
   claim before publish(_, shown) { shown == @accepted.batch + 1 and save returned _ }
   claim if succeeds { publish returned _ }
 
-  number = @accepted.batch + 1
-  name = batch_name(number)
+  name = batch_name(saved.batch)
   io.make_folders("{@folder}/.pending/{name}")
   for file in files { io.save("{@folder}/.pending/{name}/{file.name}", file.text) }
 
-  save(@folder, Accepted { batch: number, roster, withdrawn, recent, stranded })
-  publish(@folder, number)
-  name
+  save(@folder, saved)
+  publish(@folder, saved.batch)
 }
 
 // Accepts a night that has no changes.
@@ -134,7 +126,30 @@ fn load(folder: Path) -> Accepted {
   }
 
   body = without_checksum(saved) else fail StoreError.damaged
-  bytes.try_decode<Accepted>(body) else fail StoreError.damaged
+  decode(body) else fail StoreError.damaged
+}
+
+fn decode(body: [u8]) -> Accepted? {
+  Layout { batch, roster, withdrawn, recent, stranded } = try bytes.try_decode<Layout>(body)
+  Accepted { batch, roster, history: History { totals: withdrawn, stamps: recent }, stranded }
+}
+
+spec fn layout_of(accepted: Accepted) -> Layout {
+  Accepted { batch, roster, history, stranded } = accepted
+  Layout { batch, roster, withdrawn: history.totals, recent: history.stamps, stranded }
+}
+
+// An optimized build doesn't copy the roster here, since the layout is only read.
+fn encode(accepted: Accepted) -> List<u8> {
+  claim result == bytes.encode(layout_of(accepted))
+
+  bytes.encode(Layout {
+    batch: accepted.batch,
+    roster: accepted.roster,
+    withdrawn: accepted.history.totals,
+    recent: accepted.history.stamps,
+    stranded: accepted.stranded,
+  })
 }
 
 // A damaged id could still decode, and would then be withdrawn though it was never added. So the
@@ -160,10 +175,10 @@ fn start_afresh(folder: Path) -> Accepted {
 
 fn save(folder: Path, accepted: Accepted) {
   claim if succeeds {
-    any io.save(_, saved, _) returned _ { bytes.encode(accepted).is_prefix_of(saved) }
+    any io.save(_, saved, _) returned _ { encode(accepted).is_prefix_of(saved) }
   }
 
-  var contents = bytes.encode(accepted)
+  var contents = encode(accepted)
   contents.append(trailer(contents))
   io.save("{folder}/accepted.bin", contents)
 }
