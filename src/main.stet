@@ -17,8 +17,9 @@ import ./roster { Key, Roster, Table, home_school }
 import ./sheet
 import ./skipping
 import ./store
+import ./stranding
 import ./thresholds { Thresholds }
-import ./vanished { Vanished }
+import ./vanished { Search, Vanished }
 import ./waiting
 
 // A run has one command line, one accepted set, one export and one set of thresholds, so the `last`
@@ -183,10 +184,11 @@ claim before store.Store.save_reports(kept, _) { is_export_whole(kept.accepted) 
 spec fn is_export_whole(accepted: store.Accepted) -> Bool {
   last cli.read<Options> returned options
     and last read_export returned tonight
-    and last vanished.find(was, given, allowed, excused) returned gone
-    and identical((was, given), (accepted.roster, tonight))
-    and (every key in excused { accepted.stranded.has(key) })
-    and allowed == options.allow_vanished
+    and last Search.find(search) returned gone
+    and identical(search.roster, accepted.roster)
+    and identical(search.export, tonight)
+    and (every key in search.excused { accepted.stranded.has(key) })
+    and search.allowed == options.allow_vanished
     and gone.is_empty()
     and if options.counts is some(named) {
       any check_counts(file, counted) returned _ { identical((file, counted), (named, tonight)) }
@@ -436,8 +438,9 @@ fn run(options: Options) -> Exit {
 
   warn_of_unknown_schools(limits, accepted, export)
   left_out = skipping.left_out(export, options.skip_grade)
-  excused = vanished.still_held(kept.accepted.stranded, accepted, export, left_out)
-  gone = vanished.find(accepted, export, options.allow_vanished, excused)
+  excused = stranding.still_held(kept.accepted.stranded, accepted, export, left_out)
+  search = Search { roster: accepted, export, allowed: options.allow_vanished, excused }
+  gone = search.find()
   if not gone.is_empty() { fail stop_for_vanished(gone) }
 
   // These steps lead from the files' bytes to the records that may be withdrawn.
@@ -476,14 +479,14 @@ fn run(options: Options) -> Exit {
   }
 
   if requests.is_empty() {
-    stranded = vanished.stranded(accepted, next, export, options.allow_vanished, excused)
+    stranded = stranding.after_night(search, next)
     accept(kept, lists, next, wanted, stranded)
   } else {
     schools = Set.of(requests.map(request => request.excess.school))
     ahead = waiting.go_ahead(accepted, next, schools)
     made = changes.between(accepted, ahead)
     waits = waiting.explain(accepted, next, schools, ahead, wanted)
-    stranded = vanished.stranded(accepted, ahead, export, options.allow_vanished, excused)
+    stranded = stranding.after_night(search, ahead)
 
     for request in requests { print_excess(request.excess) }
     accept(kept, lists + reports.waiting_lists(accepted, next, waits), ahead, made, stranded)

@@ -71,12 +71,7 @@ spec fn Problem.is_kept_record(
 }
 
 // `next` is what the accepted set becomes.
-pub fn find(
-  accepted: Roster,
-  export: Export,
-  next: Roster,
-  left_out: Set<Key> = Set(),
-) -> List<Problem> {
+pub fn find(accepted: Roster, export: Export, next: Roster, left_out: Set<Key>) -> List<Problem> {
   // Each unreadable line is the district's problem.
   claim every table, lines in export.unreadable {
     every bad in lines {

@@ -102,7 +102,7 @@ test "an office hears why a record that's left out hasn't been withdrawn" {
 fn heard(edits: [generated.Edit]) -> Set<(Text?, Table, Text, List<Text>)> {
   accepted = samples.roster_of(generated.district.map(row => row[..]))
   export = export_from(generated.files(generated.district[..2], edits))
-  found = find(accepted, export, reconcile.next_roster(accepted, export))
+  found = find(accepted, export, reconcile.next_roster(accepted, export, Set()), Set())
   Set.of(found.map(problem => (problem.school, problem.table, problem.id, problem.details)))
 }
 

@@ -88,7 +88,7 @@ pub spec fn is_parent(roster: Roster, key: Key) -> Bool {
   any _, record in roster.records { record.links.has(key) }
 }
 
-pub fn next_roster(accepted: Roster, export: Export, left_out: Set<Key> = Set()) -> Roster {
+pub fn next_roster(accepted: Roster, export: Export, left_out: Set<Key>) -> Roster {
   proved require can_leave_out(export, left_out)
 
   // Every sound row goes through, unless it's left out.

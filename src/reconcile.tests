@@ -10,9 +10,11 @@ const class = "classes C1,S1,Art"
 const pupil = "pupils P1,S1,Ann,Lee,3"
 const enrollment = "enrollments E1,C1,P1"
 
-fn changes_for(rows: [Str]) -> List<Text> {
-  changes.between(one_school(), next_roster(one_school(), export_of(rows)))
-    .map(change => "{change.action.name} {change.key.id}")
+// Ann has been accepted in grade 3.
+fn changes_for(rows: [Str], skipped: List<Text> = []) -> List<Text> {
+  export = export_of(rows)
+  next = next_roster(one_school(), export, skipping.left_out(export, skipped))
+  changes.between(one_school(), next).map(change => "{change.action.name} {change.key.id}")
 }
 
 test "sound rows are added, changed and withdrawn" {
@@ -54,14 +56,7 @@ test "a held record keeps the parents that it had" {
   expect changes_for(["schools S2,Elm", "pupils P1,S2,,Lee,3"]) == ["add S2"]
 }
 
-// Ann has been accepted in grade 3, and tonight PK is skipped.
-fn changes_without_pk(rows: [Str]) -> List<Text> {
-  export = export_of(rows)
-  changes.between(
-    one_school(),
-    next_roster(one_school(), export, skipping.left_out(export, ["PK"])),
-  ).map(change => "{change.action.name} {change.key.id}")
-}
+fn changes_without_pk(rows: [Str]) -> List<Text> { changes_for(rows, ["PK"]) }
 
 const pupil_in_pk = "pupils P1,S1,Ann,Lee,PK"
 
@@ -116,7 +111,8 @@ test "no stray byte gets a record withdrawn, unless it makes another id" {
         damaged = concat([line[..at], [byte], line[at + removed..]])
         var export = copy whole
         export.add_table(table, concat([model.header_of(table.name), "\n", damaged]))
-        expect next_roster(accepted, export).records.keys().sorted_by(key => key.label()) == kept
+        expect next_roster(accepted, export, Set()).records.keys().sorted_by(key => key.label())
+          == kept
       }
     }
   }

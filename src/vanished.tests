@@ -8,6 +8,10 @@ const class = "classes C1,S1,Art"
 const pupil = "pupils P1,S1,Ann,Lee,3"
 const enrollment = "enrollments E1,C1,P1"
 
+fn find(accepted: Roster, export: Export, allowed: [Text]) -> List<Vanished> {
+  Search { roster: accepted, export, allowed, excused: Set() }.find()
+}
+
 fn gone_from(rows: [Str], allowed: [Text] = []) -> List<Table> {
   find(one_school(), export_of(rows), allowed).map(gone => gone.table)
 }
@@ -90,18 +94,10 @@ test "the order of the rows doesn't matter" (added: List<generated.Sample>) {
     == find(accepted, export_from(generated.files([], edits.reversed())), [])
 }
 
-test "a held enrollment that has moved with its class is missing there, unless it's excused" {
-  export = export_of([school, "schools S2,Elm", "classes C1,S2,Art", "pupils P1,S1,,Lee,3"])
-  next = reconcile.next_roster(one_school(), export)
-  expect find(one_school(), export, ["S1"]).is_empty()
-  expect find(next, export, ["S1"]) == [Vanished { school: "S2", table: :enrollments, missing: 1 }]
-  expect find(next, export, ["S1"], stranded(one_school(), next, export, ["S1"], Set())).is_empty()
-}
-
 test "agrees with a plain model" (nights: generated.Nights) {
   set_time_limit(120s)
   first = generated.files(generated.district)
-  var accepted = reconcile.next_roster(Roster.empty(), export_from(first))
+  var accepted = reconcile.next_roster(Roster.empty(), export_from(first), Set())
   var before = model.after_night(Map(), model.read(first))
   for night in nights {
     if model.second_header(night.files()) is not none { continue }
@@ -111,7 +107,7 @@ test "agrees with a plain model" (nights: generated.Nights) {
     expect found.map(gone => ("{gone.table.name}", gone.school, gone.missing))
       == model.vanished(before, tonight, night.allowed())
 
-    accepted = reconcile.next_roster(accepted, export)
+    accepted = reconcile.next_roster(accepted, export, Set())
     before = model.after_night(before, tonight)
   }
 }
