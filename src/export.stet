@@ -116,6 +116,23 @@ pub proof fn keeps_file(earlier: Export, later: Export, table: Table, bytes: [u8
   claim if earlier.has_file(table, bytes) { later.has_file(table, bytes) }
 }
 
+// Leads from what an export has no trace of to what its files' bytes can't have.
+pub proof fn speaks_for_files(export: Export) {
+  claim every table: Table, bytes: List<u8> {
+    if export.has_file(table, bytes) and not export.unreadable.has(table) {
+      is_all_readable(bytes, table)
+    }
+  }
+
+  claim every key: Key, bytes: List<u8> {
+    if export.has_file(key.table, bytes)
+        and not export.unreadable.has(key.table)
+        and not export.listings.has(key) {
+      surely_lacks(bytes, key)
+    }
+  }
+}
+
 fn Export.add_line(edit self, table: Table, columns: [Text], number: Int, line: Line) {
   claim @extends(old self) and @has_line(table, number, line)
 

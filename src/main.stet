@@ -5,27 +5,33 @@ import io
 import printf
 import system
 import ./approval { Excess, SchoolRequest }
-import ./batch { File }
-import ./changes { Action, Change }
+import ./batch
+import ./changes { Action }
 import ./counts
-import ./export { Export, is_all_readable, keeps_file, surely_lacks }
-import ./history
+import ./export { Export, is_all_readable, keeps_file, speaks_for_files, surely_lacks }
+import ./history { History }
+import ./plan { Plan }
 import ./problems
 import ./reconcile
 import ./reports
 import ./roster { Key, Roster, Table, home_school }
 import ./sheet
 import ./skipping
-import ./store
+import ./store { Accepted, Store, StoreError }
 import ./stranding
 import ./thresholds { Thresholds }
-import ./vanished { Search, Vanished }
+import ./vanished { Search }
 import ./waiting
+
+// ## What every run guarantees
+// Throughout, `accepted` is the roster that the run starts from, `next` is what tonight's export
+// makes of it if nothing waits, and `saved` is what the run saves. `whole` has the changes that
+// lead to `next`, and `made` has those that lead to `saved`.
 
 // A run has one command line, one accepted set, one export and one set of thresholds, so the `last`
 // of each in the claims below is the only one. They come from the folders that the operator named.
-claim before store.open(folder) {
-  store.open never called
+claim before Store.open(folder) {
+  Store.open never called
     and last cli.read<Options> returned options
     and folder == options.data.path()
 }
@@ -53,12 +59,12 @@ spec fn is_left_out_tonight(keys: Set<Key>) -> Bool {
 }
 
 // No batch adds a pupil of a skipped grade, or changes a pupil's grade to one.
-claim before store.Store.commit(kept, saved, _) {
+claim before Store.commit(store, saved, _) {
   last cli.read<Options> returned options
     and last changes.between returned made
     and (every key, record in saved.roster.records {
       not skipping.pupil_in(options.skip_grade, key, record)
-        or kept.accepted.roster.records.get(key) == record
+        or store.accepted.roster.records.get(key) == record
     })
     and every change in made {
       change.action == :withdraw
@@ -68,51 +74,51 @@ claim before store.Store.commit(kept, saved, _) {
 
 // A run writes at most one batch. The roster that it saves is the one that tonight's export makes
 // of the accepted set, less what waits, and its files hold the changes between the two.
-claim before store.Store.commit(kept, saved, files) {
-  store.Store.commit never called
-    and (any store.open(_) returned opened { identical(opened.accepted, kept.accepted) })
+claim before Store.commit(store, saved, files) {
+  Store.commit never called
+    and (any Store.open(_) returned opened { identical(opened.accepted, store.accepted) })
     and last read_export returned tonight
-    and last reconcile.next_roster(accepted, given, _) returned reconciled
-    and identical((accepted, given), (kept.accepted.roster, tonight))
-    and is_all_that_may_go(accepted, reconciled, saved.roster)
+    and last reconcile.next_roster(accepted, given, _) returned next
+    and identical((accepted, given), (store.accepted.roster, tonight))
+    and is_all_that_may_go(accepted, next, saved.roster)
     and last changes.between(was, now) returned made
     and identical((was, now), (accepted, saved.roster))
     and batch.files(made) returned files
 }
 
 // Only --per-school sets anything aside, and only for the schools that are asked for their codes.
-spec fn is_all_that_may_go(accepted: Roster, reconciled: Roster, saved: Roster) -> Bool {
+spec fn is_all_that_may_go(accepted: Roster, next: Roster, saved: Roster) -> Bool {
   last cli.read<Options> returned options
     and if options.per_school {
       last approval.school_requests returned requests
         and if requests.is_empty() {
-          identical(saved, reconciled)
+          identical(saved, next)
         } else {
           last waiting.go_ahead(was, now, schools) returned ahead
-            and identical((was, now, ahead), (accepted, reconciled, saved))
+            and identical((was, now, ahead), (accepted, next, saved))
             and every school: Text {
               schools.has(school) == any asked in requests { asked.excess.school == school }
             }
         }
     } else {
-      identical(saved, reconciled)
+      identical(saved, next)
     }
 }
 
 // Every batch adds its withdrawals to the history that the schools' codes depend on.
-claim before store.Store.commit(kept, saved, _) {
+claim before Store.commit(store, saved, _) {
   last changes.between returned made
-    and last history.History.after(earlier, accepted, counted) returned later
-    and identical((earlier, accepted), (kept.accepted.history, kept.accepted.roster))
+    and last History.after(earlier, accepted, counted) returned later
+    and identical((earlier, accepted), (store.accepted.history, store.accepted.roster))
     and identical((counted, later), (made, saved.history))
 }
 
 // A row that fails to parse is never taken as a withdrawal: a record leaves the accepted set only
 // if the bytes of its table's file leave no doubt that it's gone, or that it's left out.
-claim before store.Store.commit(kept, saved, _) {
+claim before Store.commit(store, saved, _) {
   last cli.read<Options> returned options
     and last read_export returned tonight
-    and every key, _ in kept.accepted.roster.records {
+    and every key, _ in store.accepted.roster.records {
       saved.roster.records.has(key) or any read_table(_, table) returned bytes {
         table == key.table
           and if skipping.is_left_out(tonight, options.skip_grade, key) {
@@ -126,27 +132,27 @@ claim before store.Store.commit(kept, saved, _) {
 
 // Nor does a record leave a table in which its school has no row left, unless the operator named
 // that school. One that's left out still has its own row, which may have moved to another school.
-claim before store.Store.commit(kept, saved, _) {
+claim before Store.commit(store, saved, _) {
   last cli.read<Options> returned options
     and last read_export returned tonight
-    and every key, _ in kept.accepted.roster.records {
-      school = home_school(kept.accepted.roster, key)
+    and every key, _ in store.accepted.roster.records {
+      school = home_school(store.accepted.roster, key)
       saved.roster.records.has(key)
         or skipping.is_left_out(tonight, options.skip_grade, key)
         or options.allow_vanished.has(school)
-        or vanished.has_row_left(school, key.table, kept.accepted.roster, tonight)
+        or vanished.has_row_left(school, key.table, store.accepted.roster, tonight)
     }
 }
 
 // Without --per-school, the changes have passed the thresholds that were read, or else the operator
 // gave their code.
-claim before store.Store.commit(kept, _, _) {
+claim before Store.commit(store, _, _) {
   last cli.read<Options> returned options
     and if not options.per_school {
       last read_thresholds returned limits
         and last changes.between returned made
         and last approval.request(accepted, number, checked, applied, codes) returned none
-        and identical((accepted, number), (kept.accepted.roster, kept.accepted.batch))
+        and identical((accepted, number), (store.accepted.roster, store.accepted.batch))
         and identical((checked, applied), (made, limits))
         and codes == options.confirm
     }
@@ -154,20 +160,20 @@ claim before store.Store.commit(kept, _, _) {
 
 // With it, a school that the whole night would take over its threshold stays exactly as it was,
 // unless the operator gave its own code. No school loses a record that the whole night would keep.
-claim before store.Store.commit(kept, saved, _) {
+claim before Store.commit(store, saved, _) {
   last cli.read<Options> returned options
     and if options.per_school {
-      accepted = kept.accepted.roster
+      accepted = store.accepted.roster
       last read_thresholds returned limits
         and last reconcile.next_roster returned next
         and (every key, _ in accepted.records {
           saved.roster.records.has(key) or not next.records.has(key)
         })
-        and any changes.between(was, now) returned wanted {
+        and any changes.between(was, now) returned whole {
           identical((was, now), (accepted, next)) and every school: Text {
-            not approval.loses_too_many(school, accepted, wanted, limits)
+            not approval.loses_too_many(school, accepted, whole, limits)
               or options.confirm.has(
-                approval.own_code(school, accepted, kept.accepted.history, wanted)
+                approval.own_code(school, accepted, store.accepted.history, whole)
               )
               or waiting.is_untouched(school, accepted, saved.roster)
           }
@@ -177,11 +183,11 @@ claim before store.Store.commit(kept, saved, _) {
 
 // Nothing is saved if a school that the operator didn't name has vanished from tonight's export, or
 // if the export doesn't match the counts that the operator gave.
-claim before store.Store.commit(kept, _, _) { is_export_whole(kept.accepted) }
-claim before store.Store.save_stranded(kept, _) { is_export_whole(kept.accepted) }
-claim before store.Store.save_reports(kept, _) { is_export_whole(kept.accepted) }
+claim before Store.commit(store, _, _) { is_export_whole(store.accepted) }
+claim before Store.save_stranded(store, _) { is_export_whole(store.accepted) }
+claim before Store.save_reports(store, _) { is_export_whole(store.accepted) }
 
-spec fn is_export_whole(accepted: store.Accepted) -> Bool {
+spec fn is_export_whole(accepted: Accepted) -> Bool {
   last cli.read<Options> returned options
     and last read_export returned tonight
     and last Search.find(search) returned gone
@@ -197,25 +203,27 @@ spec fn is_export_whole(accepted: store.Accepted) -> Bool {
 
 // The reports that are saved begin with the lists of tonight's problems, and nothing is accepted
 // until they have been saved.
-claim before store.Store.save_reports(kept, files) {
+claim before Store.save_reports(store, files) {
   last read_export returned tonight
-    and last reconcile.next_roster(accepted, reconciled, _) returned next
-    and identical((accepted, reconciled), (kept.accepted.roster, tonight))
+    and last reconcile.next_roster(accepted, compared, _) returned next
+    and identical((accepted, compared), (store.accepted.roster, tonight))
     and last problems.find(was, given, now, _) returned found
     and identical((was, given, now), (accepted, tonight, next))
     and last reports.problem_lists(_, found) returned lists
     and lists.is_prefix_of(files)
 }
 
-claim before store.Store.commit(_, _, _) { last store.Store.save_reports returned _ }
+claim before Store.commit(_, _, _) { last Store.save_reports returned _ }
 
 claim never uses files except [
   files.read,
-  store.open,
-  store.Store.commit,
-  store.Store.save_stranded,
-  store.Store.save_reports,
+  Store.open,
+  Store.commit,
+  Store.save_stranded,
+  Store.save_reports,
 ]
+
+// ## The command
 
 type Grade = Text where not it.is_blank(), "can't be blank"
 
@@ -250,15 +258,92 @@ table Exit    | code: u8 {
 // Ends a run early, with a message for its operator.
 data Stop { exit: Exit, message: Text }
 
-fn incomplete(file: Str, reason: Str) -> Stop {
-  Stop { exit: :incomplete, message: "nothing was accepted: {file}: {reason}" }
+fn main() -> u8 {
+  options = cli.read<Options>("roster") catch e { return cli.report(e) }
+  exit = run(options) catch e {
+    return match e {
+      Stop(stop) => report(stop.exit, stop.message)
+      StoreError(reason) => report(:failed, "{options.data.text()}: {reason.message}")
+      io.Error(reason) => report(:failed, reason.unquoted())
+      error.Error(reason) =>
+        report(:failed, "the reports can't be saved: {reason.operator_message()}")
+    }
+  }
+
+  exit.code
+}
+
+fn run(options: Options) -> Exit {
+  // A run that ends well has saved its reports and any changes, and says whether a school waits, or
+  // else whether it had problems.
+  claim if succeeds {
+    Store.save_reports returned _
+      and last changes.between returned made
+      and (made.is_empty() or Store.commit returned _)
+      and last problems.find returned found
+      and if any approval.school_requests returned requests { not requests.is_empty() } {
+        result == :waiting
+      } else {
+        result == if found.is_empty() { :accepted } else { :held_back }
+      }
+  }
+
+  store = open_store(options)
+  accepted = store.accepted.roster
+  limits = read_thresholds(options.data.path())
+  export = read_export(options.export.path())
+  if options.counts is some(file) { check_counts(file, export) }
+  warn_of_unknown_schools(limits, accepted, export)
+  proof speaks_for_files(export)
+
+  left_out = skipping.left_out(export, options.skip_grade)
+  excused = stranding.still_held(store.accepted.stranded, accepted, export, left_out)
+  search = Search { roster: accepted, export, allowed: options.allow_vanished, excused }
+  check_vanished(search)
+
+  var plan = Plan(accepted, export, left_out)
+  requests = check_thresholds(store, plan, limits, options)
+  aside = plan.set_aside(accepted, waiting_schools(requests))
+
+  // This is the export's last use, so the steps below can have its memory.
+  stranded = stranding.after_night(search, plan.roster)
+  postponed = plan.list_waiting(accepted, aside)
+  problem_count = plan.problem_count
+  accept(store, take plan, stranded)
+  conclude(requests, postponed, problem_count)
+}
+
+// ## Reading
+
+fn open_store(options: Options) -> Store {
+  check_place(options.export, options.data.path())
+  if options.counts is some(file) { check_place(file, options.data.path()) }
+  Store.open(options.data.path())
 }
 
 fn check_place(input: cli.File, folder: Path) {
   // A pipe is in no folder, and a missing input is reported when it's read.
   if io.stat(input.path())?.kind is not some(:file | :folder) { return }
-  for replaced in store.replaced_folders(folder) {
-    if io.is_within(input.path(), replaced) { fail store.StoreError.holds_input }
+  for replaced in Store.replaced_folders(folder) {
+    if io.is_within(input.path(), replaced) { fail StoreError.holds_input }
+  }
+}
+
+fn read_thresholds(folder: Path) -> Thresholds {
+  // The thresholds are those in the file. Without a file, none are set.
+  claim if succeeds {
+    (io.read failed io.Error { reason: :missing, .. } and result.by_school.is_empty())
+      or any io.read(_, _) returned contents {
+        last thresholds.parse(contents) returned parsed and identical(parsed, result)
+      }
+  }
+
+  bytes = io.read("{folder}/thresholds.csv") catch io.Error { reason: :missing, .. } {
+    return Thresholds {}
+  }
+
+  thresholds.parse(bytes) catch thresholds.Invalid(invalid) {
+    fail Stop { exit: :failed, message: "thresholds.csv: {invalid.reason}" }
   }
 }
 
@@ -310,6 +395,8 @@ fn read_export(folder: Path) -> Export {
   export
 }
 
+// ## Checking
+
 fn check_counts(file: cli.File, export: Export) {
   claim if succeeds {
     last io.read(path, _) returned contents
@@ -326,40 +413,6 @@ fn check_counts(file: cli.File, export: Export) {
   if counts.mismatch(bytes, export) is some(reason) { fail incomplete(file.text(), reason) }
 }
 
-fn stop_for_vanished(schools: [Vanished]) -> Stop {
-  for gone in schools {
-    print(
-      "school {gone.school} has no rows left in {gone.table.file_name()}: {gone.missing} missing"
-    )
-  }
-
-  message =
-    "nothing was accepted: a school has vanished. If that's intended, name it with --allow-vanished"
-  Stop { exit: :incomplete, message }
-}
-
-fn summary(actions: [Action]) -> Text {
-  Action.all.map(action => "{actions.count(other => other == action)} to {action.name}").join(", ")
-}
-
-fn read_thresholds(folder: Path) -> Thresholds {
-  // The thresholds are those in the file. Without a file, none are set.
-  claim if succeeds {
-    (io.read failed io.Error { reason: :missing, .. } and result.by_school.is_empty())
-      or any io.read(_, _) returned contents {
-        last thresholds.parse(contents) returned parsed and identical(parsed, result)
-      }
-  }
-
-  bytes = io.read("{folder}/thresholds.csv") catch io.Error { reason: :missing, .. } {
-    return Thresholds {}
-  }
-
-  thresholds.parse(bytes) catch thresholds.Invalid(invalid) {
-    fail Stop { exit: :failed, message: "thresholds.csv: {invalid.reason}" }
-  }
-}
-
 fn warn_of_unknown_schools(limits: Thresholds, accepted: Roster, export: Export) {
   unknown = limits.unknown_schools(id => {
     key = Key { table: :schools, id }
@@ -371,19 +424,104 @@ fn warn_of_unknown_schools(limits: Thresholds, accepted: Roster, export: Export)
   }
 }
 
+fn check_vanished(search: Search) {
+  schools = search.find()
+  if schools.is_empty() { return }
+
+  for gone in schools {
+    print(
+      "school {gone.school} has no rows left in {gone.table.file_name()}: {gone.missing} missing"
+    )
+  }
+
+  message =
+    "nothing was accepted: a school has vanished. If that's intended, name it with --allow-vanished"
+  fail Stop { exit: :incomplete, message }
+}
+
+// Returns the schools that have to wait. Without --per-school none does, since the night stops.
+fn check_thresholds(
+  store: Store,
+  plan: Plan,
+  limits: Thresholds,
+  options: Options,
+) -> List<SchoolRequest> {
+  Accepted { batch: number, roster: accepted, history, .. } = store.accepted
+  if options.per_school {
+    requests = approval.school_requests(accepted, history, plan.changes, limits, options.confirm)
+    for request in requests { print_excess(request.excess) }
+    return requests
+  }
+
+  request = approval.request(accepted, number, plan.changes, limits, options.confirm) else return []
+  store.save_reports(plan.reports + [reports.withdrawal_list(accepted, plan.changes)])
+  for excess in request.excesses { print_excess(excess) }
+
+  message = "nothing was accepted: check reports/{reports.withdrawals_name}, "
+    + "and then run again with --confirm {request.code}"
+  fail Stop { exit: :unconfirmed, message }
+}
+
+fn waiting_schools(requests: [SchoolRequest]) -> Set<Text> {
+  claim result.is_empty() == requests.is_empty()
+  claim every school: Text {
+    result.has(school) == any asked in requests { asked.excess.school == school }
+  }
+
+  Set.of(requests.map(request => request.excess.school))
+}
+
+// ## Saving
+
+// The reports go first, so that nothing is accepted without them.
+fn accept(store: Store, take plan: Plan, take stranded: Set<Key>) {
+  store.save_reports(plan.reports)
+  if plan.changes.is_empty() {
+    store.save_stranded(stranded)
+    return print("no changes")
+  }
+
+  saved = Accepted {
+    batch: store.accepted.batch + 1,
+    roster: plan.roster,
+    history: store.accepted.history.after(store.accepted.roster, plan.changes),
+    stranded,
+  }
+
+  name = store.commit(saved, batch.files(plan.changes))
+  print("changes/{name}: {summary(plan.changes.map(change => change.action))}")
+}
+
+// ## Telling the operator
+
+// Says what's still to be done once a night has been accepted.
+fn conclude(requests: [SchoolRequest], postponed: [Action], problem_count: Size) -> Exit {
+  claim if not requests.is_empty() {
+    result == :waiting
+  } else {
+    result == if problem_count == 0 { :accepted } else { :held_back }
+  }
+
+  if not requests.is_empty() { print("waiting: {summary(postponed)}") }
+  if problem_count > 0 {
+    print("reports/: {problem_count.with_noun("problem", "problems")}")
+  }
+
+  for request in requests { ask_for_code(request) }
+
+  if not requests.is_empty() { return :waiting }
+  if problem_count == 0 { :accepted } else { :held_back }
+}
+
+fn summary(actions: [Action]) -> Text {
+  Action.all.map(action => "{actions.count(other => other == action)} to {action.name}").join(", ")
+}
+
 fn print_excess(excess: Excess) {
   print(
     "school {excess.school} would lose {excess.removals} of its {excess.held} records, "
       + "and its threshold is {excess.threshold.label()}"
   )
-}
-
-fn stop_for_confirmation(request: approval.Request) -> Stop {
-  for excess in request.excesses { print_excess(excess) }
-
-  message = "nothing was accepted: check reports/{reports.withdrawals_name}, "
-    + "and then run again with --confirm {request.code}"
-  Stop { exit: :unconfirmed, message }
 }
 
 fn ask_for_code(request: SchoolRequest) {
@@ -393,133 +531,12 @@ fn ask_for_code(request: SchoolRequest) {
   Log.line("roster: {system.unquoted_line(message)}")
 }
 
-// The reports go first, so that nothing is accepted without them.
-fn accept(kept: store.Store, lists: [File], take next: Roster, made: [Change], stranded: Set<Key>) {
-  kept.save_reports(lists)
-  if made.is_empty() {
-    kept.save_stranded(stranded)
-    return print("no changes")
-  }
-
-  saved = store.Accepted {
-    batch: kept.accepted.batch + 1,
-    roster: next,
-    history: kept.accepted.history.after(kept.accepted.roster, made),
-    stranded,
-  }
-
-  kept.commit(saved, batch.files(made))
-  print("changes/{store.batch_name(saved.batch)}: {summary(made.map(change => change.action))}")
-}
-
-fn run(options: Options) -> Exit {
-  // A run that ends well has saved its reports and any changes, and says whether a school waits, or
-  // else whether it had problems.
-  claim if succeeds {
-    store.Store.save_reports returned _
-      and last changes.between returned made
-      and (made.is_empty() or store.Store.commit returned _)
-      and last problems.find returned found
-      and if any approval.school_requests returned requests { not requests.is_empty() } {
-        result == :waiting
-      } else {
-        result == if found.is_empty() { :accepted } else { :held_back }
-      }
-  }
-
-  check_place(options.export, options.data.path())
-  if options.counts is some(file) { check_place(file, options.data.path()) }
-
-  kept = store.open(options.data.path())
-  accepted = kept.accepted.roster
-  limits = read_thresholds(options.data.path())
-  export = read_export(options.export.path())
-  if options.counts is some(file) { check_counts(file, export) }
-
-  warn_of_unknown_schools(limits, accepted, export)
-  left_out = skipping.left_out(export, options.skip_grade)
-  excused = stranding.still_held(kept.accepted.stranded, accepted, export, left_out)
-  search = Search { roster: accepted, export, allowed: options.allow_vanished, excused }
-  gone = search.find()
-  if not gone.is_empty() { fail stop_for_vanished(gone) }
-
-  // These steps lead from the files' bytes to the records that may be withdrawn.
-  prove every table: Table, bytes: List<u8> {
-    if export.has_file(table, bytes) and not export.unreadable.has(table) {
-      is_all_readable(bytes, table)
-    }
-  }
-
-  prove every key: Key, bytes: List<u8> {
-    if export.has_file(key.table, bytes)
-        and not export.unreadable.has(key.table)
-        and not export.listings.has(key) {
-      surely_lacks(bytes, key)
-    }
-  }
-
-  next = reconcile.next_roster(accepted, export, left_out)
-  prove every key, _ in accepted.records {
-    next.records.has(key)
-      or (not export.unreadable.has(key.table)
-        and (skipping.is_left_out(export, options.skip_grade, key) or not export.listings.has(key)))
-  }
-
-  wanted = changes.between(accepted, next)
-  found = problems.find(accepted, export, next, left_out)
-  lists = reports.problem_lists(export.school_ids(), found)
-
-  codes = options.confirm
-  var requests = List<SchoolRequest>()
-  if options.per_school {
-    requests = approval.school_requests(accepted, kept.accepted.history, wanted, limits, codes)
-  } else if approval.request(accepted, kept.accepted.batch, wanted, limits, codes) is some(asked) {
-    kept.save_reports(lists + [reports.withdrawal_list(accepted, wanted)])
-    fail stop_for_confirmation(asked)
-  }
-
-  if requests.is_empty() {
-    stranded = stranding.after_night(search, next)
-    accept(kept, lists, next, wanted, stranded)
-  } else {
-    schools = Set.of(requests.map(request => request.excess.school))
-    ahead = waiting.go_ahead(accepted, next, schools)
-    made = changes.between(accepted, ahead)
-    waits = waiting.explain(accepted, next, schools, ahead, wanted)
-    stranded = stranding.after_night(search, ahead)
-
-    for request in requests { print_excess(request.excess) }
-    accept(kept, lists + reports.waiting_lists(accepted, next, waits), ahead, made, stranded)
-    print("waiting: {summary(waits.map(wait => wait.change.action))}")
-  }
-
-  if not found.is_empty() {
-    print("reports/: {found.size.with_noun("problem", "problems")}")
-  }
-
-  for request in requests { ask_for_code(request) }
-
-  if not requests.is_empty() { return :waiting }
-  if found.is_empty() { :accepted } else { :held_back }
+fn incomplete(file: Str, reason: Str) -> Stop {
+  Stop { exit: :incomplete, message: "nothing was accepted: {file}: {reason}" }
 }
 
 fn print(line: Str) { Console.print(printf.replace_control_chars(line)) }
 
 fn report(exit: Exit, message: Str) -> u8 {
   io.report(exit.code, "roster: {system.unquoted_line(message)}")
-}
-
-fn main() -> u8 {
-  options = cli.read<Options>("roster") catch e { return cli.report(e) }
-  exit = run(options) catch e {
-    return match e {
-      Stop(stop) => report(stop.exit, stop.message)
-      store.StoreError(reason) => report(:failed, "{options.data.text()}: {reason.message}")
-      io.Error(reason) => report(:failed, reason.unquoted())
-      error.Error(reason) =>
-        report(:failed, "the reports can't be saved: {reason.operator_message()}")
-    }
-  }
-
-  exit.code
 }

@@ -42,13 +42,15 @@ pub table StoreError | message: Str {
 // Other runs wait for as long as this is held.
 pub type Store { folder: Path, lock: io.Lock, pub readonly accepted: Accepted }
 
-pub fn batch_name(number: Int) -> Text { number.zero_pad(6) }
+fn batch_name(number: Int) -> Text { number.zero_pad(6) }
 
 // A run removes all that's in these.
-pub fn replaced_folders(folder: Path) -> List<Path> { ["{folder}/reports", "{folder}/.pending"] }
+pub fn Store.replaced_folders(folder: Path) -> List<Path> {
+  ["{folder}/reports", "{folder}/.pending"]
+}
 
 // Creates the folder if it's new, and finishes what a crash interrupted.
-pub fn open(folder: Path) -> Store {
+pub fn Store.open(folder: Path) -> Store {
   // The accepted set is the one that was loaded, and it's loaded only once other runs are shut out.
   claim before load(from) { from == folder and io.lock returned _ }
   claim if succeeds {
@@ -71,8 +73,8 @@ pub fn open(folder: Path) -> Store {
   Store { folder, lock, accepted }
 }
 
-// Accepts `saved`, whose batch is made of `files`.
-pub fn Store.commit(self, saved: Accepted, files: [File]) {
+// Accepts `saved`, and returns the name of the batch that holds `files`.
+pub fn Store.commit(self, saved: Accepted, files: [File]) -> Text {
   proved require saved.batch == @accepted.batch + 1
 
   // Just that is saved, and only once every file has been written.
@@ -92,6 +94,7 @@ pub fn Store.commit(self, saved: Accepted, files: [File]) {
 
   save(@folder, saved)
   publish(@folder, saved.batch)
+  name
 }
 
 // Accepts a night that has no changes.
