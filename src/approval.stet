@@ -6,8 +6,8 @@ import ./history { History }
 import ./roster { Key, Roster, home_school }
 import ./thresholds { Threshold, Thresholds }
 
-// A school that would lose `removals` of its `held` records.
-pub data Excess { school: Text, removals: Size, held: Size, threshold: Threshold }
+// A school that would lose `removals` of its `size` records.
+pub data Excess { school: Text, removals: Size, size: Size, threshold: Threshold }
 
 // What the operator is asked to confirm, and the code that confirms it.
 pub data Request { excesses: List<Excess>, code: Text }
@@ -15,7 +15,7 @@ pub data Request { excesses: List<Excess>, code: Text }
 // A school that waits, and its own code.
 pub data SchoolRequest { excess: Excess, code: Text }
 
-spec fn held_by(school: Text, accepted: Roster) -> Int {
+spec fn size_of(school: Text, accepted: Roster) -> Int {
   accepted.records.keys().count(key => home_school(accepted, key) == school)
 }
 
@@ -28,7 +28,7 @@ pub spec fn loses_too_many(
   removed = removed_from(school, accepted, changes)
   match thresholds.for_school(school) {
     :records(most) => removed > most
-    :percent(percent) => 100 * removed > percent * held_by(school, accepted)
+    :percent(percent) => 100 * removed > percent * size_of(school, accepted)
   }
 }
 
@@ -108,20 +108,20 @@ fn excesses(accepted: Roster, changes: [Change], thresholds: Thresholds) -> List
     }
   }
 
-  holdings = count_holdings(accepted)
+  sizes = count_records(accepted)
   var over = List<Excess>()
   for school, removals in count_removals(accepted, changes) {
-    (held, threshold) = (holdings[school], thresholds.for_school(school))
-    if threshold.is_exceeded(removals, held) {
-      over.push(Excess { school, removals, held, threshold })
+    (size, threshold) = (sizes[school], thresholds.for_school(school))
+    if threshold.is_exceeded(removals, size) {
+      over.push(Excess { school, removals, size, threshold })
     }
   }
 
   over.sorted_by(excess => excess.school[..])
 }
 
-fn count_holdings(accepted: Roster) -> Map<Text, Size> {
-  claim every school: Text { (result.get(school) else 0) == held_by(school, accepted) }
+fn count_records(accepted: Roster) -> Map<Text, Size> {
+  claim every school: Text { (result.get(school) else 0) == size_of(school, accepted) }
 
   var counts = Map<Text, Size>()
   for at in 0..accepted.records.size {

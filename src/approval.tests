@@ -33,12 +33,12 @@ fn asking_each(
   Map.of(requests, asked => (asked.excess.school, asked.code))
 }
 
-test "each school is held to its own threshold, and an enrollment counts toward its class's" {
+test "each school has its own threshold, and an enrollment counts toward its class's" {
   expect asking(["P2", "E1"]) is none
   expect asking(["P2", "P3", "E1"])?.excesses
-    == [Excess { school: "S1", removals: 2, held: 4, threshold: :records(1) }]
+    == [Excess { school: "S1", removals: 2, size: 4, threshold: :records(1) }]
   expect asking(["C2", "E1"])?.excesses
-    == [Excess { school: "S2", removals: 2, held: 3, threshold: :percent(49) }]
+    == [Excess { school: "S2", removals: 2, size: 3, threshold: :percent(49) }]
 }
 
 test "a code confirms only the withdrawals that it was shown with, and only once" {

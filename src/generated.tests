@@ -104,7 +104,7 @@ pub fn Night.thresholds(self) -> List<(Text, Text)> {
 }
 
 // Edits seldom tie several schools together, so this draws every link of three schools' records. A
-// record is left out if it's none, or if what it links to is.
+// record has no row if it's none, or if what it links to has none.
 pub data Layout { classes: [Pick?; 3], pupils: [(Pick, Bool)?; 3], enrollments: [(Pick, Pick)?; 5] }
 
 pub fn Layout.rows(self) -> List<Text> {

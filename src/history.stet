@@ -6,7 +6,7 @@ import ./changes { Change, count_removals, removed_from }
 import ./roster { Key, Roster, home_school }
 
 // `totals` counts the records that each school has lost, even one that has closed. Both fields
-// leave out the batches of versions that didn't keep them.
+// omit the batches of versions that didn't keep them.
 pub data History { totals: Map<Text, Size> = Map(), stamps: Stamps = Stamps.empty() }
 
 // Each batch marks its withdrawals with a new stamp, which only says what came after what. These

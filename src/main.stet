@@ -519,7 +519,7 @@ fn summary(actions: [Action]) -> Text {
 
 fn print_excess(excess: Excess) {
   print(
-    "school {excess.school} would lose {excess.removals} of its {excess.held} records, "
+    "school {excess.school} would lose {excess.removals} of its {excess.size} records, "
       + "and its threshold is {excess.threshold.label()}"
   )
 }

@@ -356,9 +356,9 @@ pub fn excesses(thresholds: [(Text, Text)], before: Records, after: Records) -> 
     lost = own.count(name => not after.has(name))
 
     var threshold = "0"
-    for wanted in ["*", school[..]] {
+    for named in ["*", school[..]] {
       for (id, text) in thresholds {
-        if id == wanted { threshold = copy text }
+        if id == named { threshold = copy text }
       }
     }
 

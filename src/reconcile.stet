@@ -1,6 +1,6 @@
-// Decides what the accepted set becomes after an export. To hold a record back is to leave it as it
-// was accepted, or to leave it out if it's new. Throughout, `left_out` has the records that aren't
-// wanted, although their rows are sound.
+// Decides what the accepted set becomes after an export. A record that's held back stays as it was
+// accepted, or isn't added if it's new. Throughout, `left_out` has the records that aren't wanted
+// because of a skipped grade, although their rows are sound.
 import ./export { Export, Listing }
 import ./roster { Key, Roster }
 
@@ -167,10 +167,10 @@ pub fn next_roster(accepted: Roster, export: Export, left_out: Set<Key>) -> Rost
     }
   }
 
-  // A row that still names a record is a sign that the record was left out by mistake.
-  spec held = next
+  // A row that still names a record suggests that the record's own row was lost by mistake.
+  spec earlier = next
   for key, listing in export.listings {
-    invariant has_only_kept(held, next, accepted)
+    invariant has_only_kept(earlier, next, accepted)
     invariant has_reasons(next, accepted, export, left_out)
     invariant every done, own in export.listings {
       _rest.has(done) or sound(export, done) or every named, _ in accepted.records {

@@ -103,7 +103,7 @@ pub fn waiting_lists(accepted: Roster, next: Roster, waits: [Wait]) -> List<File
 // An enrollment has no details of its own, so it goes by its pupil's and its class's names.
 fn details_by_name(source: Roster, change: Change) -> Text {
   [class, pupil] = change.record.links else return describe(change.record.details)
-  "{describe(source.records[pupil].details[..2])} in {describe(source.records[class].details)}"
+  "{describe(source.records[pupil].pupil_names())} in {describe(source.records[class].details)}"
 }
 
 fn reason_for(cause: Cause) -> Text {

@@ -42,6 +42,13 @@ pub fn Key.label(self) -> Text { "{@table.noun} {@id}" }
 
 pub data Record { links: List<Key>, details: List<Text> }
 
+// A pupil's details are in the order of `Table.detail_columns`.
+pub fn Record.pupil_names(self) -> [Text] { @details[..2] }
+pub fn Record.pupil_grade(self) -> read Text? { @details.get(2) }
+
+// An enrollment's links are in the order of `Table.parents`.
+pub fn Record.enrolled_class(self) -> read Key { @links[0] }
+
 // Returns a cell for each of the table's columns.
 pub fn cells(key: Key, record: Record) -> List<Text> {
   var row: List<Text> = [key.id]

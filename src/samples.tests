@@ -67,8 +67,8 @@ pub const ash_and_birch: List<Str> = [
 
 // Each edit is a row to add or replace, or else a name to drop, such as "pupils A1".
 pub fn edited(rows: [Str], edits: [Str]) -> List<Str> {
-  kept = rows.filter(row => not edits.any(other => other.cut(',').0 == row.cut(',').0))
-  (kept + edits.filter(row => row.has(','))).sorted_by(
+  others = rows.filter(row => not edits.any(other => other.cut(',').0 == row.cut(',').0))
+  (others + edits.filter(row => row.has(','))).sorted_by(
     row => Int(Table.from_name(row.cut(' ').0) else panic("there's no such table"))
   )
 }

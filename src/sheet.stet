@@ -117,12 +117,12 @@ pub fn Sheet.line(self, at: Size) -> Line? {
   claim if succeeds and result is some(:cells(cells)) {
     split_line(@lines[at]) is :cells(parsed)
       and parsed.size == @header.names.size
-      and cells == @header.wanted.map(column => parsed[column])
+      and cells == @header.positions.map(column => parsed[column])
   }
 
   // No row comes from a line whose cells include two of the columns' names.
   claim if succeeds and result is some(:cells(_)) and split_line(@lines[at]) is :cells(parsed) {
-    @header.wanted.count(
+    @header.positions.count(
       column => parsed.any(cell => cell.equals_no_case_ascii(@header.names[column]))
     ) < 2
   }
@@ -185,11 +185,11 @@ fn rough_cells(bytes: [u8]) -> List<Text> {
 
 fn is_control(c: Char) -> Bool { c != '\t' and c is '\u{0}'..='\u{1f}' | '\u{7f}'..='\u{9f}' }
 
-// `wanted` has the position in `names` of each column that was asked for.
-type Header { names: List<Text>, wanted: List<Size> }
+// `positions` has the position in `names` of each column that was asked for.
+type Header { names: List<Text>, positions: List<Size> }
 
 spec fn Header.locates(self, columns: [Text]) -> Bool {
-  @wanted.size == columns.size and every at, position in @wanted {
+  @positions.size == columns.size and every at, position in @positions {
     @names.get(position) is some(name) and name.equals_no_case_ascii(columns[at])
   }
 }
@@ -202,23 +202,23 @@ fn read_header(line: Line, columns: [Text]) -> Header {
     :unreadable(reason) => fail Damage.unreadable_header(reason)
   }
 
-  var wanted = List<Size>()
+  var positions = List<Size>()
   for column in columns {
     is_match = names.map(name => name.equals_no_case_ascii(column))
     if is_match.count(matches => matches) > 1 { fail Damage.repeated_column(column) }
-    wanted.push(is_match.find(true) else fail Damage.missing_column(column))
+    positions.push(is_match.find(true) else fail Damage.missing_column(column))
   }
 
-  Header { names, wanted }
+  Header { names, positions }
 }
 
 // One name isn't enough, since a row may well have an id such as ID.
 fn Header.is_named_in(self, cells: [Text]) -> Bool {
-  @wanted.count(at => cells.any(cell => cell.equals_no_case_ascii(@names[at]))) >= 2
+  @positions.count(at => cells.any(cell => cell.equals_no_case_ascii(@names[at]))) >= 2
 }
 
 fn Header.is_repeated_in(self, cells: [Text]) -> Bool {
-  cells.size == @names.size and @wanted.all(at => cells[at].equals_no_case_ascii(@names[at]))
+  cells.size == @names.size and @positions.all(at => cells[at].equals_no_case_ascii(@names[at]))
 }
 
 fn Header.select(self, line: Line) -> Line {
@@ -229,5 +229,5 @@ fn Header.select(self, line: Line) -> Line {
 
   if @is_repeated_in(cells) { return :unreadable("it repeats the header") }
 
-  :cells(@wanted.map(at => cells[at]))
+  :cells(@positions.map(at => cells[at]))
 }

@@ -8,7 +8,7 @@ fn lines_of(bytes: [u8]) -> List<Text> {
   seen
 }
 
-test "columns are found by name, and others are left out" {
+test "columns are found by name, and others are ignored" {
   expect lines_of("\u{feff}Name,note, ID\r\n\"Lee, Ann\",x, 1 \r\n\r\nBo,,2\r\n")
     == ["2: 1|Lee, Ann", "4: 2|Bo"]
 }

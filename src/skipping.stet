@@ -13,7 +13,7 @@ pub spec fn pupil_in(grades: [Text], key: Key, record: Record) -> Bool {
 fn is_pupil_in(grades: [Text], key: Key, record: Record) -> Bool {
   claim result == pupil_in(grades, key, record)
 
-  key.table == :pupils and record.details.get(2) is some(grade) and grades.has(grade)
+  key.table == :pupils and record.pupil_grade() is some(grade) and grades.has(grade)
 }
 
 spec fn row_has_grade(export: Export, grades: [Text], key: Key) -> Bool {

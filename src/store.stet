@@ -39,7 +39,7 @@ pub table StoreError | message: Str {
   holds_input        | "an input is in reports/ or .pending/, which a run replaces"
 }
 
-// Other runs wait for as long as this is held.
+// Other runs wait until this is dropped.
 pub type Store { folder: Path, lock: io.Lock, pub readonly accepted: Accepted }
 
 fn batch_name(number: Int) -> Text { number.zero_pad(6) }

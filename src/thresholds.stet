@@ -4,11 +4,11 @@ import ./sheet
 pub type Percent = Int where 0 <= it <= 100
 pub type Threshold = records(Size) | percent(Percent)
 
-// Whether `removals` is too many for a school that has `held` records.
-pub fn Threshold.is_exceeded(self, removals: Size, held: Size) -> Bool {
+// Whether `removals` is too many for a school that has `size` records.
+pub fn Threshold.is_exceeded(self, removals: Size, size: Size) -> Bool {
   match self {
     :records(most) => removals > most
-    :percent(percent) => removals * 100 > held * percent
+    :percent(percent) => removals * 100 > size * percent
   }
 }
 

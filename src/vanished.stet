@@ -187,7 +187,8 @@ fn clear_schools(
 fn school_of_row(accepted: Roster, export: Export, key: Key, record: Record) -> Text? {
   claim if key.table != :enrollments {
     result == problems.office_for(accepted, export, key, record)
-  } else if school_of_class(accepted, export, record.links[0]) is some(school) {
+  } else if record.links.first() is some(class)
+      and school_of_class(accepted, export, class) is some(school) {
     result == school
   } else {
     // Without a class to go by, an enrollment counts for no school but the one that it had.
@@ -195,7 +196,7 @@ fn school_of_row(accepted: Roster, export: Export, key: Key, record: Record) -> 
   }
 
   if key.table != :enrollments { return problems.office_for(accepted, export, key, record) }
-  if school_of_class(accepted, export, record.links[0]) is some(school) { return school }
+  if school_of_class(accepted, export, record.enrolled_class()) is some(school) { return school }
   if accepted.records.has(key) { accepted.school_of(key) } else { none }
 }
 

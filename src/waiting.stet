@@ -190,16 +190,16 @@ pub type Cause = schools(List<Text>) | record(Key)
 // `offices` has the record's school, or both of them if it moves.
 pub data Wait { change: Change, offices: List<Text>, cause: Cause }
 
-// Explains the changes in `wanted` that `ahead` leaves out. `wanted` leads from `accepted` to
+// Explains the changes in `whole` that `ahead` doesn't have. `whole` leads from `accepted` to
 // `next`, and `ahead` is what `go_ahead` made of those.
 pub fn explain(
   accepted: Roster,
   next: Roster,
   schools: Set<Text>,
   ahead: Roster,
-  wanted: [Change],
+  whole: [Change],
 ) -> List<Wait> {
-  left = wanted.filter(change => ahead.records.get(change.key) != next.records.get(change.key))
+  left = whole.filter(change => ahead.records.get(change.key) != next.records.get(change.key))
 
   // Nothing in `next` links to a withdrawn record, so whatever still does is waiting too.
   var child_of = Map<Key, Key>()

@@ -9,9 +9,9 @@ echo id,school_id,given_name,family_name,grade > night/pupils.csv
 echo id,class_id,pupil_id > night/enrollments.csv
 printf '%s\n' file,rows {schools,classes,pupils,enrollments}.csv,0 > counts.csv
 
-"$PROGRAM" night kept --counts <(cat counts.csv)
-"$PROGRAM" night kept --counts /dev/stdin < counts.csv
+"$PROGRAM" night data --counts <(cat counts.csv)
+"$PROGRAM" night data --counts /dev/stdin < counts.csv
 
 code=0
-"$PROGRAM" night kept --counts nowhere/counts.csv || code=$?
+"$PROGRAM" night data --counts nowhere/counts.csv || code=$?
 test "$code" = 3
