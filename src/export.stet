@@ -1,6 +1,7 @@
 // One night's export, as it was read. Its links haven't been followed yet.
 import ./roster { Key, Record, Table }
-import ./sheet { Line, Sheet }
+import ./sheet { Sheet }
+import ./splitting { Line }
 
 const optional_columns: List<Text> = ["grade"]
 

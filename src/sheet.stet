@@ -1,6 +1,7 @@
 // Reads a CSV file with a header and one row to a line, and carries on past damaged lines.
-import csv
-import unicode
+import ./header { Header }
+import ./quotes
+import ./splitting { Line, split_file, split_line }
 
 // The reasons that a whole file can't be used.
 pub type Damage =
@@ -21,8 +22,6 @@ pub fn Damage.message(self) -> Text {
     :second_header(line) => "line {line} is a second header"
   }
 }
-
-pub type Line = cells(List<Text>) | unreadable(reason: Text)
 
 // A file whose header has been read. `header_at` and `quoted` are positions in `lines`.
 pub type Sheet {
@@ -52,57 +51,10 @@ pub fn open(bytes: [u8], columns: [Text]) -> Sheet {
 
   if bytes.is_empty() { fail Damage.empty }
   if not bytes.ends_with("\n") { fail Damage.unfinished_line }
-  lines = (bytes.strip_prefix("\u{feff}") else bytes).lines()
+  lines = split_file(bytes)
   header_at = lines.find_where(text => not text.trim().is_empty()) else fail Damage.empty
-  header = read_header(split_line(lines[header_at]), columns)
-  Sheet { header, quoted: quoted_lines(lines), lines, header_at }
-}
-
-// Finds the lines between one that leaves a quoted cell open and the next with an odd number of
-// quotes, neither of which can parse. They may look like rows, and may even be rows if both quotes
-// are strays, so they're neither read nor skipped.
-fn quoted_lines(lines: [[u8]]) -> Set<Size> {
-  var quoted = Set<Size>(), opening: Size? = none
-  for at, line in lines {
-    if opening is some(first) {
-      if line.count(byte => byte == '"') % 2 == 0 { continue }
-      for inside in first + 1..at { quoted.add(inside) }
-      opening = none
-      if is_well_formed(lines[first..at + 1]) { continue }
-    }
-
-    if leaves_cell_open(line) { opening = at }
-  }
-
-  quoted
-}
-
-// How far into a cell a line has got.
-type Place = start | in_quotes | after_quote | middle
-
-fn leaves_cell_open(line: [u8]) -> Bool {
-  if not line.has('"') { return false }
-
-  var place = Place.start
-  for c in line.utf8_lossy().trim_prefix("\u{feff}").chars { place = place_after(place, c) }
-  place == :in_quotes
-}
-
-fn place_after(place: Place, c: Char) -> Place {
-  match (place, c) {
-    (:in_quotes, '"') => :after_quote
-    (:in_quotes, _) | (:start | :after_quote, '"') => :in_quotes
-    (_, ',') => :start
-    (:start, _) if c.is_space() => :start
-    else => :middle
-  }
-}
-
-// Only the quotes matter here, so a stray CR or a bad byte counts as ordinary text.
-fn is_well_formed(lines: [[u8]]) -> Bool {
-  text = lines.map(line => line.utf8_lossy().replace("\r", " ")).join("\n")
-  _ = csv.rows(text, ',') catch _ { return false }
-  true
+  header = Header.read(split_line(lines[header_at]), columns)
+  Sheet { header, quoted: quotes.quoted_lines(lines), lines, header_at }
 }
 
 // Reads the line at a position. Its cells are those of the columns that were asked for, in that
@@ -129,20 +81,15 @@ pub fn Sheet.line(self, at: Size) -> Line? {
 
   if at <= @header_at or @lines[at].trim().is_empty() { return none }
 
-  // The rows below a second header could have their values in the wrong columns. That's so even if
-  // it seems to be inside a quoted cell, since the quotes may be strays.
+  // A second header counts even if it seems to be inside a quoted cell, as the quotes may be
+  // strays.
   line = split_line(@lines[at])
-  is_second_header = match line {
-    :cells(cells) => @header.is_named_in(cells) and not @header.is_repeated_in(cells)
-    :unreadable(_) => @header.is_named_in(rough_cells(@lines[at]))
+  match @header.classify(line, @lines[at]) {
+    :second_header => fail Damage.second_header(at + 1)
+    _ if @quoted.has(at) => :unreadable("it's inside a quoted cell that has line breaks")
+    :repeat => :unreadable("it repeats the header")
+    :row => @header.select(line)
   }
-
-  if is_second_header { fail Damage.second_header(at + 1) }
-  if @quoted.has(at) {
-    return :unreadable("it's inside a quoted cell that has line breaks")
-  }
-
-  @header.select(line)
 }
 
 // Passes on each line below the header that isn't blank, with its number.
@@ -151,83 +98,4 @@ pub fn each_line<E>(bytes: [u8], columns: [Text], handle: fn(Int, Line) fails E)
   for at in 0..opened.lines.size {
     if opened.line(at) is some(line) { handle(at + 1, line) }
   }
-}
-
-// Each line is read as a file of its own. So an open quote can't swallow the lines below, and a
-// byte-order mark that's left where two files were joined doesn't become part of an id.
-fn split_line(bytes: [u8]) -> Line {
-  // A line parses only if it's UTF-8 and well-formed CSV, with no control character but a tab.
-  claim if result is :cells(_) {
-    bytes.utf8() is some(text)
-      and (every c in text.chars { Int(c) == 9 or 32 <= Int(c) < 127 or Int(c) >= 160 })
-      and csv.rows(text, ',') returns _
-  }
-
-  text = bytes.utf8() else return :unreadable("the data isn't valid UTF-8")
-
-  // A run of zeros left by a crash can cover several rows and still have the right commas.
-  if text.chars.any(is_control) { return :unreadable("it has a control character") }
-
-  var rows = csv.rows(text, ',') catch e { return :unreadable("{e.kind.message()}") }
-  var cells = rows.pop() else []
-  for edit cell in cells {
-    if unicode.trim(cell).size < cell.size { cell = "{unicode.trim(cell)}" }
-  }
-
-  :cells(cells)
-}
-
-// The best guess at the cells of a line that doesn't parse.
-fn rough_cells(bytes: [u8]) -> List<Text> {
-  text = bytes.utf8_lossy().trim_prefix("\u{feff}").replace("\"", "")
-  text.split(',').map(cell => "{unicode.trim(cell)}")
-}
-
-fn is_control(c: Char) -> Bool { c != '\t' and c is '\u{0}'..='\u{1f}' | '\u{7f}'..='\u{9f}' }
-
-// `positions` has the position in `names` of each column that was asked for.
-type Header { names: List<Text>, positions: List<Size> }
-
-spec fn Header.locates(self, columns: [Text]) -> Bool {
-  @positions.size == columns.size and every at, position in @positions {
-    @names.get(position) is some(name) and name.equals_no_case_ascii(columns[at])
-  }
-}
-
-fn read_header(line: Line, columns: [Text]) -> Header {
-  claim if succeeds { line == :cells(result.names) and result.locates(columns) }
-
-  names = match line {
-    :cells(cells) => cells
-    :unreadable(reason) => fail Damage.unreadable_header(reason)
-  }
-
-  var positions = List<Size>()
-  for column in columns {
-    is_match = names.map(name => name.equals_no_case_ascii(column))
-    if is_match.count(matches => matches) > 1 { fail Damage.repeated_column(column) }
-    positions.push(is_match.find(true) else fail Damage.missing_column(column))
-  }
-
-  Header { names, positions }
-}
-
-// One name isn't enough, since a row may well have an id such as ID.
-fn Header.is_named_in(self, cells: [Text]) -> Bool {
-  @positions.count(at => cells.any(cell => cell.equals_no_case_ascii(@names[at]))) >= 2
-}
-
-fn Header.is_repeated_in(self, cells: [Text]) -> Bool {
-  cells.size == @names.size and @positions.all(at => cells[at].equals_no_case_ascii(@names[at]))
-}
-
-fn Header.select(self, line: Line) -> Line {
-  :cells(cells) = line else return line
-  if cells.size != @names.size {
-    return :unreadable("it has {cells.size.with_noun("cell", "cells")}, not {@names.size}")
-  }
-
-  if @is_repeated_in(cells) { return :unreadable("it repeats the header") }
-
-  :cells(@positions.map(at => cells[at]))
 }

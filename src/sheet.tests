@@ -1,3 +1,5 @@
+import csv
+
 fn lines_of(bytes: [u8]) -> List<Text> {
   var seen = List<Text>()
   each_line(bytes, ["id", "name"], (number, line) => seen.push(match line {
