@@ -2,7 +2,7 @@ import ./changes as diff
 import ./roster { Key, Record, Table }
 import ./samples { roster_of }
 
-const rows: List<Str> = [
+const rows: List<Text> = [
   "schools S1,Oak",
   "schools S2,Elm",
   "classes C2,S2,Art",

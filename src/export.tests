@@ -1,7 +1,7 @@
 import ./model
 import ./samples { export_of }
 
-fn pupil_1(rows: [Str]) -> Listing { export_of(rows).listings[Key { table: :pupils, id: "P1" }] }
+fn pupil_1(rows: [Text]) -> Listing { export_of(rows).listings[Key { table: :pupils, id: "P1" }] }
 
 test "a row becomes a record" {
   record = Record { links: [Key { table: :schools, id: "S1" }], details: ["Ann", "Lee", ""] }

@@ -8,7 +8,7 @@ import ./generated { Pick, Skips, district }
 import ./model
 import ./samples { ash_and_birch, edited, file_of }
 
-const oak: List<Str> = [
+const oak: List<Text> = [
   "schools S1,Oak",
   "classes C1,S1,Art",
   "pupils P1,S1,Ann,Lee,3",
@@ -19,13 +19,13 @@ const oak: List<Str> = [
 
 const oak_counts = "file,rows\nschools.csv,1\nclasses.csv,1\npupils.csv,2\nenrollments.csv,2\n"
 
-fn write_export(rows: [Str], folder: Str = "in") {
+fn write_export(rows: [Text], folder: Str = "in") {
   for table in Table.all {
     write_file("{folder}/{table.file_name()}", file_of(table, rows))
   }
 }
 
-fn night(rows: [Str], options: Str = "") -> CommandResult {
+fn night(rows: [Text], options: Str = "") -> CommandResult {
   write_export(rows)
   run_command("in data {options}")
 }
@@ -35,7 +35,7 @@ fn set_thresholds(rows: Str, folder: Str = "data") {
 }
 
 // Runs `scene` on a machine that has accepted `rows` as its first batch.
-fn after_night(rows: [Str], scene: fn()) {
+fn after_night(rows: [Text], scene: fn()) {
   scenarios.run(main, autostart: false, () => {
     set_thresholds("*,50%")
     expect night(rows).exit_code == 0
@@ -73,17 +73,10 @@ test "a table that's missing or cut mid-line stops the night" with scenarios {
   })
 }
 
-test "rows below a second header aren't read by the first one's order" with scenarios {
-  after_night(oak, () => {
-    joined = ["pupils id,school_id,family_name,given_name,grade", "pupils P2,S1,Ito,Bo,4"]
-    expect night(oak[..3] + joined + oak[4..])
-      == stopped(3, "nothing was accepted: pupils.csv: line 3 is a second header")
-  })
-}
-
-test "a second header stops the night, though it's renamed, has an extra comma or is joined on"
+test "a second header stops the night, though it's reordered, renamed, too long or joined on"
     with scenarios {
   (joint, line) = each(
+    ("\nid,school_id,family_name,given_name,grade", 3),
     ("\nid,school_id,grade,given_name,last_name", 3),
     ("\nid,school_id,grade,given_name,family_name,", 3),
     ("id,school_id,grade,given_name,family_name", 2),
@@ -91,7 +84,7 @@ test "a second header stops the night, though it's renamed, has an extra comma o
   pupils = "pupils P1,S1,Ann,Lee,3{joint}\nP2,S1,3,Bo,Kim\nP3,S1,PK,Cy,Orr"
   after_night(oak, () => {
     untouched = saved_files()
-    expect night(oak[..2] + [pupils[..]] + oak[4..], "--skip-grade PK")
+    expect night(oak[..2] + [pupils] + oak[4..], each("", "--skip-grade PK"))
       == stopped(3, "nothing was accepted: pupils.csv: line {line} is a second header")
     expect saved_files() == untouched
   })
@@ -118,7 +111,7 @@ test "no part of an address becomes a school, whatever else is wrong with its qu
 
 test "quotes inside names, a repeated header and a quote that's never closed cost a line each"
     with scenarios {
-  rows: List<Str> = [
+  rows: List<Text> = [
     "schools ID,Idaho Road",
     "classes C1,ID,Art",
     `pupils P1,ID,Ann,O"Lee,3`,
@@ -335,10 +328,6 @@ fn loaded() -> model.Records {
   records
 }
 
-fn night_of(rows: [Text], options: Str = "") -> CommandResult {
-  night(rows.map(row => row[..]), options)
-}
-
 fn run_args(arguments: [Text]) -> CommandResult { run_command(shlex.join(arguments)) }
 
 fn allowing(schools: [Text]) -> List<Text> { schools.map(school => "--allow-vanished={school}") }
@@ -347,9 +336,13 @@ fn allowed_by(command: [Text]) -> List<Text> {
   command.filter_map(word => word.strip_prefix("--allow-vanished=").map(id => copy id))
 }
 
-// All that DATA holds.
-fn saved_files() -> Map<Text, List<u8>> {
-  scenarios.main_host().edit_disk(disk => disk.files.filter((path, _) => path.starts_with("data/")))
+// All that a DATA folder holds, by each file's path inside it.
+fn saved_files(folder: Str = "data") -> Map<Text, List<u8>> {
+  scenarios.main_host().edit_disk(
+    disk => Map.of_pairs(
+      disk.files.filter_map((path, bytes) => ("{try path.strip_prefix("{folder}/")}", bytes))
+    )
+  )
 }
 
 // If the model finds a second header, checks that the run stops for it, and changes nothing.
@@ -400,7 +393,7 @@ fn pass_thresholds(command: [Text], excesses: [Text], withdrawals: [(Text, Text,
 }
 
 fn without_reports(files: Map<Text, List<u8>>) -> Map<Text, List<u8>> {
-  files.filter((path, _) => not path.starts_with("data/reports/"))
+  files.filter((path, _) => not path.starts_with("reports/"))
 }
 
 // A report marks a cell that a spreadsheet would convert. No generated cell has a ' of its own.
@@ -417,8 +410,7 @@ fn school_file(prefix: Str, school: Str) -> Text {
 // Checks that reports/ has just these lists, that each has just these entries, and that every entry
 // gives a reason.
 fn expect_reports(lists: Map<Text?, List<List<Text>>>, others: [Text]) {
-  names =
-    saved_files().keys().filter_map(path => path.strip_prefix("data/reports/").map(s => copy s))
+  names = saved_files().keys().filter_map(path => path.strip_prefix("reports/").map(s => copy s))
   expect names.sorted() == (lists.keys().map(list_name) + others).sorted()
   for office, entries in lists {
     rows = report_rows(list_name(office))
@@ -436,7 +428,7 @@ fn write_night(drawn: generated.Night, folder: Str = "data") {
 
 // Runs each night with its own skipped grades, and checks it against the model.
 fn follow_model(nights: generated.Nights, skips: [Skips; 3]) {
-  after_night(district.map(row => row[..]), () => {
+  after_night(district, () => {
     // The last code stays on the command line, as if it had been left in the nightly job.
     var before = records_of(district), code = "none", stranded = List<Text>()
     for at, drawn in nights {
@@ -489,7 +481,7 @@ test "nights that skip grades go as a plain model expects" (
 
 test "skipping grades that no row has changes nothing" (nights: generated.Nights) with scenarios {
   set_time_limit(120s)
-  after_night(district.map(row => row[..]), () => {
+  after_night(district, () => {
     expect run_command("in plain").exit_code == 0
     for drawn in nights {
       write_night(drawn)
@@ -501,14 +493,9 @@ test "skipping grades that no row has changes nothing" (nights: generated.Nights
       options = allowing(["0", "1", "2"])
       expect run_args(["in", "data"] + options + skip_options(unused))
         == run_args(["in", "plain"] + options)
-      expect files_in("data") == files_in("plain")
+      expect saved_files() == saved_files("plain")
     }
   })
-}
-
-fn files_in(folder: Str) -> Map<Text, List<u8>> {
-  files = scenarios.main_host().edit_disk(disk => copy disk.files)
-  Map.of_pairs(files.filter_map((path, bytes) => ("{try path.strip_prefix("{folder}/")}", bytes)))
 }
 
 const second_night: List<Text> = district[..8] + ["pupils 2,0,Cy,Fox,5", "enrollments 3,0,2"]
@@ -520,8 +507,8 @@ fn records_of(rows: [Text]) -> model.Records {
 
 test "whatever fails, a batch is whole, and the next night builds on it" with scenarios {
   set_time_limit(120s)
-  after_night(district.map(row => row[..]), () => {
-    write_export(second_night.map(row => row[..]))
+  after_night(district, () => {
+    write_export(second_night)
     result = simulate(() => run_command("in data"))
     if result.exit_code == 0 {
       scenarios.power_loss()
@@ -529,7 +516,7 @@ test "whatever fails, a batch is whole, and the next night builds on it" with sc
     }
 
     expect loaded() == records_of(district) or loaded() == records_of(second_night)
-    expect night_of(third_night).exit_code == 0
+    expect night(third_night).exit_code == 0
     scenarios.power_loss()
     expect loaded() == records_of(third_night)
   })
@@ -538,18 +525,18 @@ test "whatever fails, a batch is whole, and the next night builds on it" with sc
 test "whatever fails on the first night, it can be run again" with scenarios {
   set_time_limit(120s)
   scenarios.run(main, autostart: false, () => {
-    write_export(district.map(row => row[..]))
+    write_export(district)
     _ = simulate(() => run_command("in data"))
-    expect night_of(district).exit_code == 0
+    expect night(district).exit_code == 0
     expect loaded() == records_of(district)
   })
 }
 
 test "two runs at once act as if one ran after the other" with scenarios {
   set_time_limit(120s)
-  after_night(district.map(row => row[..]), () => {
-    write_export(second_night.map(row => row[..]), "second")
-    write_export(third_night.map(row => row[..]), "third")
+  after_night(district, () => {
+    write_export(second_night, "second")
+    write_export(third_night, "third")
     scenarios.check_concurrent("second data", "third data")
   })
 }
@@ -696,7 +683,7 @@ fn with_ash_and_birch(scene: fn()) {
 
 fn confirming(codes: [Text]) -> List<Text> { codes.map(code => "--confirm={code}") }
 
-fn per_school(rows: [Str], codes: List<Text> = []) -> CommandResult {
+fn per_school(rows: [Text], codes: List<Text> = []) -> CommandResult {
   night(rows, "--per-school {confirming(codes).join(" ")}")
 }
 
@@ -747,7 +734,7 @@ test "a school's code stays spent if the school closes and opens again" with sce
   })
 }
 
-const art_and_band: List<Str> = [
+const art_and_band: List<Text> = [
   "schools A,Ash",
   "schools B,Birch",
   "classes C1,A,Art",
@@ -791,7 +778,7 @@ fn Side.id(self) -> Text {
 data Whereabouts { pupil: Side?, class: Side?, enrollment: Side?, is_confirmed: Bool }
 
 fn Whereabouts.rows(self) -> List<Text> {
-  var rows = ash_and_birch.map(row => copy row)
+  var rows = ash_and_birch
   if @pupil is some(side) { rows.push("pupils PX,{side.id()},Cy,Orr,4") }
   if @enrollment is some(side) { rows.push("enrollments NX,C{side.id()},A1") }
   if @class is some(side) {
@@ -809,7 +796,7 @@ test "a code fits until its school or one of its records has a withdrawal, and n
     var live = Map<(Text, List<Text>), Text>(), spent = List<Text>()
     for drawn in nights {
       (before, after) = (loaded(), records_of(drawn.rows()))
-      shown = school_codes(night_of(drawn.rows(), "--per-school {confirming(spent).join(" ")}"))
+      shown = school_codes(night(drawn.rows(), "--per-school {confirming(spent).join(" ")}"))
       expect shown.keys() == model.excesses([], before, after).keys()
       for school, code in shown {
         leaving = model.own_records(before, school).keys().filter(name => not after.has(name))
@@ -901,7 +888,7 @@ test "whatever fails, a school goes on waiting, and another's code is spent once
     codes = school_codes(per_school(rows))
     _ = simulate(() => run_command("in data --per-school --confirm {codes["B"]}"))
     expect school_codes(per_school(rows, [codes["B"]])).values() == [codes["A"]]
-    expect loaded() == records_of(birch_only.map(row => copy row))
+    expect loaded() == records_of(birch_only)
 
     expect night(ash_and_birch + ["enrollments N4,CB,B1"]).exit_code == 0
     expect school_codes(per_school(rows, codes.values())).keys() == ["B"]
@@ -1003,7 +990,7 @@ test "damaged nights go school by school as a plain model expects" (
   order: [Pick; 3],
 ) with scenarios {
   set_time_limit(120s)
-  after_night(district.map(row => row[..]), () => {
+  after_night(district, () => {
     var stranded = List<Text>()
     for drawn in nights {
       confirm_one_by_one(edit stranded, drawn.files(), drawn.thresholds(), order)
@@ -1018,7 +1005,7 @@ test "schools that share records go one by one as a plain model expects" (
 ) with scenarios {
   set_time_limit(120s)
   limits = Pick.all.map(id => ("{Int(id)}", "{if is_lenient[Int(id)] { 50 } else { 0 }}%"))
-  after_night(district.map(row => row[..]), () => {
+  after_night(district, () => {
     var stranded = List<Text>()
     for layout in layouts {
       confirm_one_by_one(edit stranded, generated.files(layout.rows()), limits, order)
@@ -1032,7 +1019,7 @@ test "damaged nights that skip grades go school by school as a plain model expec
   order: [Pick; 3],
 ) with scenarios {
   set_time_limit(120s)
-  after_night(district.map(row => row[..]), () => {
+  after_night(district, () => {
     var stranded = List<Text>()
     for at, drawn in nights {
       confirm_one_by_one(
@@ -1051,7 +1038,7 @@ test "schools that share left-out records go one by one as a plain model expects
   order: [Pick; 3],
 ) with scenarios {
   set_time_limit(120s)
-  after_night(district.map(row => row[..]), () => {
+  after_night(district, () => {
     var stranded = List<Text>()
     for (layout, skips) in layouts {
       confirm_one_by_one(edit stranded, generated.files(layout.rows()), [], order, skips.grades())
@@ -1060,7 +1047,7 @@ test "schools that share left-out records go one by one as a plain model expects
 }
 
 // N2 is held for its pupil's sake, and moves with its class to a school that has no enrollments.
-const band_moved: List<Str> =
+const band_moved: List<Text> =
   edited(art_and_band, ["classes C2,B,Band", "pupils P2,A,Bo,,3", "enrollments N2"])
 
 test "a night that moves a held enrollment can be repeated" with scenarios {
@@ -1084,7 +1071,7 @@ test "however classes move while records are held, no school vanishes on a repea
   set_time_limit(120s)
   limits = Pick.all.map(id => ("{Int(id)}", "{if is_lenient[Int(id)] { 100 } else { 0 }}%"))
   rows = generated.sparse_district
-  after_night(rows.map(row => row[..]), () => {
+  after_night(rows, () => {
     var stranded = List<Text>()
     for drawn in nights {
       confirm_one_by_one(edit stranded, generated.files(rows, drawn.edits()), limits, order)
@@ -1150,12 +1137,12 @@ test "whatever fails while an enrollment is stranded or comes back, the night ca
     write_export(rows)
     _ = simulate(() => run_command("in data"))
     expect night(rows).exit_code == 1
-    expect loaded() == records_of(edited(art_and_band, ["classes C2,B,Band"]).map(row => copy row))
+    expect loaded() == records_of(edited(art_and_band, ["classes C2,B,Band"]))
     expect night(band_moved).exit_code == if is_back { 3 } else { 1 }
   })
 }
 
-const with_pk: List<Str> = ash_and_birch[..4] + [
+const with_pk: List<Text> = ash_and_birch[..4] + [
   "pupils A1,A,Ann,Lee,3",
   "pupils A2,A,Bo,Kim,PK",
   "pupils A3,A,Cy,Orr,K",

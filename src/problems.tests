@@ -1,13 +1,8 @@
 import ./generated { Sample }
-import ./samples { export_from, export_of, one_school }
+import ./samples { class, enrollment, export_from, export_of, one_school, pupil, school }
 import ./skipping
 
-const school = "schools S1,Oak"
-const class = "classes C1,S1,Art"
-const pupil = "pupils P1,S1,Ann,Lee,3"
-const enrollment = "enrollments E1,C1,P1"
-
-fn problems_of(rows: [Str], skipped: List<Text> = []) -> List<Text> {
+fn problems_of(rows: [Text], skipped: List<Text> = []) -> List<Text> {
   export = export_of(rows)
   left_out = skipping.left_out(export, skipped)
   find(one_school(), export, reconcile.next_roster(one_school(), export, left_out), left_out)
@@ -41,9 +36,7 @@ fn rivals(table_and_id: Str, details: Str) -> List<Text> {
 
 // The office and the id of each problem, when these rows follow the two schools'.
 fn offices_of(rows: List<Text>) -> List<Text> {
-  problems_of([school, "schools S2,Elm"] + rows.map(row => row[..]))
-    .map(problem => "{problem.cut(':').0}")
-    .sorted()
+  problems_of([school, "schools S2,Elm"] + rows).map(problem => "{problem.cut(':').0}").sorted()
 }
 
 test "a class that two schools claim leads to the one that it was accepted with" {
@@ -100,7 +93,7 @@ test "an office hears why a record that's left out hasn't been withdrawn" {
 
 // Who hears of which record, when the district's export has these classes, pupils and enrollments.
 fn heard(edits: [generated.Edit]) -> Set<(Text?, Table, Text, List<Text>)> {
-  accepted = samples.roster_of(generated.district.map(row => row[..]))
+  accepted = samples.roster_of(generated.district)
   export = export_from(generated.files(generated.district[..2], edits))
   found = find(accepted, export, reconcile.next_roster(accepted, export, Set()), Set())
   Set.of(found.map(problem => (problem.school, problem.table, problem.id, problem.details)))

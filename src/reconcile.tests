@@ -2,16 +2,10 @@ import ./changes
 import ./generated
 import ./model
 import ./roster { Table }
-import ./samples { export_from, export_of, one_school }
+import ./samples { class, enrollment, export_from, export_of, one_school, pupil, school }
 import ./skipping
 
-const school = "schools S1,Oak"
-const class = "classes C1,S1,Art"
-const pupil = "pupils P1,S1,Ann,Lee,3"
-const enrollment = "enrollments E1,C1,P1"
-
-// Ann has been accepted in grade 3.
-fn changes_for(rows: [Str], skipped: List<Text> = []) -> List<Text> {
+fn changes_for(rows: [Text], skipped: List<Text> = []) -> List<Text> {
   export = export_of(rows)
   next = next_roster(one_school(), export, skipping.left_out(export, skipped))
   changes.between(one_school(), next).map(change => "{change.action.name} {change.key.id}")
@@ -24,8 +18,8 @@ test "sound rows are added, changed and withdrawn" {
 }
 
 test "a broken new pupil holds back their enrollment, and nothing else" {
-  added = ["pupils P2,S1,,Ito,4", "pupils P3,S1,Cy,Fox,4", "enrollments E2,C1,P2"]
-  expect changes_for([school, class, pupil, enrollment, added[0], added[1], added[2]]) == ["add P3"]
+  added: List<Text> = ["pupils P2,S1,,Ito,4", "pupils P3,S1,Cy,Fox,4", "enrollments E2,C1,P2"]
+  expect changes_for([school, class, pupil, enrollment] + added) == ["add P3"]
 }
 
 test "a broken school holds back all that's in it" {
@@ -56,12 +50,12 @@ test "a held record keeps the parents that it had" {
   expect changes_for(["schools S2,Elm", "pupils P1,S2,,Lee,3"]) == ["add S2"]
 }
 
-fn changes_without_pk(rows: [Str]) -> List<Text> { changes_for(rows, ["PK"]) }
+fn changes_without_pk(rows: [Text]) -> List<Text> { changes_for(rows, ["PK"]) }
 
 const pupil_in_pk = "pupils P1,S1,Ann,Lee,PK"
 
 test "a record that's left out isn't added, and is withdrawn" {
-  added = ["pupils P2,S1,Bo,Ito,PK", "enrollments E2,C1,P2"]
+  added: List<Text> = ["pupils P2,S1,Bo,Ito,PK", "enrollments E2,C1,P2"]
   expect changes_without_pk([school, class, pupil, enrollment] + added).is_empty()
   expect changes_without_pk([school, class, pupil_in_pk, enrollment])
     == ["withdraw E1", "withdraw P1"]

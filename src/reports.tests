@@ -23,7 +23,7 @@ test "a name can't run as a formula" {
 }
 
 // Returns each waiting list's rows, without their quotes, by the list's name.
-fn lists_when(edits: [Str], ids: [Str]) -> Map<Text, List<Text>> {
+fn lists_when(edits: [Text], ids: [Str]) -> Map<Text, List<Text>> {
   (accepted, next) = (roster_of(ash_and_birch), roster_of(edited(ash_and_birch, edits)))
   schools = Set.of(ids.map(id => "{id}"))
   ahead = waiting.go_ahead(accepted, next, schools)
@@ -34,7 +34,7 @@ fn lists_when(edits: [Str], ids: [Str]) -> Map<Text, List<Text>> {
 }
 
 test "a waiting list has withdrawals, then changes, then additions, and gives names" {
-  edits: List<Str> = [
+  edits: List<Text> = [
     "classes CA,A,Painting",
     "pupils A3,A,=Cy,Orr,4",
     "enrollments N1",
@@ -63,7 +63,12 @@ test "a move is on both schools' lists, and names those that wait" {
 }
 
 test "a school that doesn't wait is told which record each of its changes waits for" {
-  edits: List<Str> = ["pupils B1", "enrollments N2", "pupils A3,A,Cy,Orr,4", "enrollments N4,CB,A3"]
+  edits: List<Text> = [
+    "pupils B1",
+    "enrollments N2",
+    "pupils A3,A,Cy,Orr,4",
+    "enrollments N4,CB,A3",
+  ]
   expect lists_when(edits, ["A"])["waiting-B.csv"] == [
     "withdraw,pupils.csv,B1,Di Fox 3,waits for enrollment N2",
     "add,enrollments.csv,N4,Cy Orr in Band,waits for pupil A3",

@@ -3,7 +3,7 @@ import ./export { Export }
 import ./roster { Key, Record, Roster, Table }
 
 // Reads rows such as "classes C1,S1,Art", with parents first.
-pub fn roster_of(rows: [Str]) -> Roster {
+pub fn roster_of(rows: [Text]) -> Roster {
   var built = Roster.empty()
   for row in rows {
     (name, some(line)) = row.cut(' ') else panic("a row starts with its table")
@@ -18,17 +18,15 @@ pub fn roster_of(rows: [Str]) -> Roster {
   built
 }
 
-pub fn one_school() -> Roster {
-  roster_of([
-    "schools S1,Oak",
-    "classes C1,S1,Art",
-    "pupils P1,S1,Ann,Lee,3",
-    "enrollments E1,C1,P1",
-  ])
-}
+pub const school: Text = "schools S1,Oak"
+pub const class: Text = "classes C1,S1,Art"
+pub const pupil: Text = "pupils P1,S1,Ann,Lee,3"
+pub const enrollment: Text = "enrollments E1,C1,P1"
+
+pub fn one_school() -> Roster { roster_of([school, class, pupil, enrollment]) }
 
 // Returns a table's file, from those of `rows` that belong to it.
-pub fn file_of(table: Table, rows: [Str]) -> Text {
+pub fn file_of(table: Table, rows: [Text]) -> Text {
   var text = "{table.columns().join(",")}\n"
   for row in rows {
     if row.strip_prefix("{table.name} ") is some(line) { text.add("{line}\n") }
@@ -37,7 +35,7 @@ pub fn file_of(table: Table, rows: [Str]) -> Text {
   text
 }
 
-pub fn export_of(rows: [Str]) -> Export {
+pub fn export_of(rows: [Text]) -> Export {
   var built = Export.empty()
   for table in Table.all { built.add_table(table, file_of(table, rows)) }
   built
@@ -51,7 +49,7 @@ pub fn export_from(files: Map<Text, List<u8>>) -> Export {
 }
 
 // Di is at Birch, and takes a class at Ash.
-pub const ash_and_birch: List<Str> = [
+pub const ash_and_birch: List<Text> = [
   "schools A,Ash",
   "schools B,Birch",
   "classes CA,A,Art",
@@ -66,7 +64,7 @@ pub const ash_and_birch: List<Str> = [
 ]
 
 // Each edit is a row to add or replace, or else a name to drop, such as "pupils A1".
-pub fn edited(rows: [Str], edits: [Str]) -> List<Str> {
+pub fn edited(rows: [Text], edits: [Text]) -> List<Text> {
   others = rows.filter(row => not edits.any(other => other.cut(',').0 == row.cut(',').0))
   (others + edits.filter(row => row.has(','))).sorted_by(
     row => Int(Table.from_name(row.cut(' ').0) else panic("there's no such table"))

@@ -1,6 +1,6 @@
 import ./samples { ash_and_birch, edited, export_of }
 
-fn left_out_of(rows: [Str], grades: List<Text> = ["PK"]) -> List<Text> {
+fn left_out_of(rows: [Text], grades: List<Text> = ["PK"]) -> List<Text> {
   left_out(export_of(rows), grades).map(key => key.id)
 }
 
@@ -19,7 +19,12 @@ test "the trimmed grade has to match exactly" {
 }
 
 test "only a pupil's grade counts" {
-  rows = ["schools PK,PK", "classes PK,PK,PK", "pupils PK,PK,PK,PK,", "enrollments PK,PK,PK"]
+  rows: List<Text> = [
+    "schools PK,PK",
+    "classes PK,PK,PK",
+    "pupils PK,PK,PK,PK,",
+    "enrollments PK,PK,PK",
+  ]
   expect left_out_of(rows).is_empty()
 }
 

@@ -1,18 +1,13 @@
 import ./generated
 import ./model
 import ./reconcile
-import ./samples { export_from, export_of, one_school }
-
-const school = "schools S1,Oak"
-const class = "classes C1,S1,Art"
-const pupil = "pupils P1,S1,Ann,Lee,3"
-const enrollment = "enrollments E1,C1,P1"
+import ./samples { class, enrollment, export_from, export_of, one_school, pupil, school }
 
 fn find(accepted: Roster, export: Export, allowed: [Text]) -> List<Vanished> {
   Search { roster: accepted, export, allowed, excused: Set() }.find()
 }
 
-fn gone_from(rows: [Str], allowed: [Text] = []) -> List<Table> {
+fn gone_from(rows: [Text], allowed: [Text] = []) -> List<Table> {
   find(one_school(), export_of(rows), allowed).map(gone => gone.table)
 }
 
@@ -50,7 +45,7 @@ test "a row is left even if an earlier one has its id" {
 }
 
 // S2's pupil takes a class in each school.
-const two_schools: List<Str> = [
+const two_schools: List<Text> = [
   school,
   "schools S2,Elm",
   "classes C2,S2,Art",
@@ -58,7 +53,7 @@ const two_schools: List<Str> = [
 ]
 
 // Looks at an export that has these rows for S1, and has lost S2's enrollment.
-fn after_cut(rows: List<Str>) -> List<Vanished> {
+fn after_cut(rows: List<Text>) -> List<Vanished> {
   accepted =
     samples.roster_of(two_schools + [class, "enrollments E1,C1,P2", "enrollments E2,C2,P2"])
   find(accepted, export_of(two_schools + rows), [])
@@ -72,7 +67,7 @@ test "one school's broken row doesn't hide that another's enrollments have vanis
 
 test "however a class and its enrollment are broken, the same school has vanished" {
   broken = each("classes C1,S2,", "classes C1,S9,Art", "classes C1,,Art")
-  classes: List<Str> = match each(0..6) {
+  classes: List<Text> = match each(0..6) {
     0 => [class]
     1 => [broken]
     2 => [broken, class]
@@ -83,12 +78,12 @@ test "however a class and its enrollment are broken, the same school has vanishe
 
   link = each("C1", "C9", "")
   enrollments: List<Text> = ["enrollments E1,{link},P2", "enrollments E3,{link},P2"]
-  expect after_cut(classes + enrollments.map(row => row[..]))
+  expect after_cut(classes + enrollments)
     == [Vanished { school: "S2", table: :enrollments, missing: 1 }]
 }
 
 test "the order of the rows doesn't matter" (added: List<generated.Sample>) {
-  accepted = samples.roster_of(generated.district.map(row => row[..]))
+  accepted = samples.roster_of(generated.district)
   edits = added.map(sample => generated.Edit.repeat(sample))
   expect find(accepted, export_from(generated.files([], edits)), [])
     == find(accepted, export_from(generated.files([], edits.reversed())), [])

@@ -2,7 +2,7 @@ import ./changes as diff
 import ./samples { ash_and_birch, edited, roster_of }
 
 // The changes that are left over when Ash waits.
-fn left_waiting(edits: [Str]) -> List<Text> {
+fn left_waiting(edits: [Text]) -> List<Text> {
   next = roster_of(edited(ash_and_birch, edits))
   ahead = go_ahead(roster_of(ash_and_birch), next, Set.of(["A"]))
   diff.between(ahead, next).map(change => "{change.action.name} {change.key.id}")
@@ -34,7 +34,9 @@ test "a row waits for a record that it links to only if that record's own change
 }
 
 test "a withdrawal waits while a remaining record links to it, at any remove" {
-  birch = ["schools B", "classes CB", "pupils B1", "pupils B2", "enrollments N2", "enrollments N3"]
+  birch: List<Text> = [
+    "schools B", "classes CB", "pupils B1", "pupils B2", "enrollments N2", "enrollments N3",
+  ]
   expect left_waiting(birch) == ["withdraw N2", "withdraw B1", "withdraw B"]
   expect left_waiting(["classes CB", "enrollments N3,CA,B2"]) == ["change N3", "withdraw CB"]
 }
