@@ -421,47 +421,73 @@ fn expect_reports(lists: Map<Text?, List<List<Text>>>, others: [Text]) {
 
 fn skip_options(grades: [Text]) -> List<Text> { grades.map(grade => "--skip-grade={grade}") }
 
-fn write_night(drawn: generated.Night, folder: Str = "data") {
-  for table, bytes in drawn.files() { write_file("in/{table}.csv", bytes) }
-  set_thresholds(drawn.thresholds().map(((id, limit)) => "{id},{limit}").join("\n"), folder)
+// What a night is given. `limits` has the rows of thresholds.csv.
+data Input {
+  files: Map<Text, List<u8>>,
+  limits: List<(Text, Text)> = [],
+  allowed: List<Text> = [],
+  skipped: List<Text> = [],
+}
+
+fn input_of(drawn: generated.Night, skipped: List<Text> = []) -> Input {
+  Input { files: drawn.files(), limits: drawn.thresholds(), skipped }
+}
+
+fn Input.write(self, folder: Str = "data") {
+  for table, bytes in @files { write_file("in/{table}.csv", bytes) }
+  set_thresholds(@limits.map(((id, limit)) => "{id},{limit}").join("\n"), folder)
+}
+
+// What the model carries from one run to the next.
+data Expected { records: model.Records, stranded: List<Text> = [] }
+
+// Writes the input, and checks what stops the night before its thresholds do. Returns a command
+// that gets past that, or none if there isn't one. `codes` are given only in those checks.
+fn Expected.begin_night(self, input: Input, options: [Text], codes: [Text]) -> List<Text>? {
+  input.write()
+  command = ["in", "data"] + options + allowing(input.allowed) + skip_options(input.skipped)
+  if stops_for_header(command, input.files) { return none }
+
+  tonight = model.read(input.files, input.skipped)
+  gone = model.vanished(@records, tonight, input.allowed, @stranded)
+  command + pass_vanished(command + confirming(codes), gone)
+}
+
+// Checks that the batches add up to `after`, once `command` has been accepted.
+fn Expected.accept(edit self, after: model.Records, tonight: model.Export, command: [Text]) {
+  expect loaded() == after
+  @stranded = model.stranded_after(@records, after, tonight, allowed_by(command), @stranded)
+  @records = after
 }
 
 // Runs each night with its own skipped grades, and checks it against the model.
 fn follow_model(nights: generated.Nights, skips: [Skips; 3]) {
   after_night(district, () => {
     // The last code stays on the command line, as if it had been left in the nightly job.
-    var before = records_of(district), code = "none", stranded = List<Text>()
+    var expected = Expected { records: records_of(district) }, code = "none"
     for at, drawn in nights {
-      write_night(drawn)
-      tonight = model.read(drawn.files(), skips[at].grades())
+      input = Input { ..input_of(drawn, skips[at].grades()), allowed: drawn.allowed() }
+      command = expected.begin_night(input, [], [code]) else continue
+
+      (before, tonight) = (expected.records, model.read(input.files, input.skipped))
       after = model.after_night(before, tonight)
-
-      var command = ["in", "data"] + allowing(drawn.allowed()) + skip_options(tonight.skipped)
-      if stops_for_header(command, drawn.files()) { continue }
-
-      gone = model.vanished(before, tonight, drawn.allowed(), stranded)
-      command += pass_vanished(command + ["--confirm={code}"], gone)
-
-      excesses = model.excesses(drawn.thresholds(), before, after).values()
+      excesses = model.excesses(input.limits, before, after).values()
       withdrawals = model.withdrawals(before, after)
       lists = model.problem_lists(before, tonight)
-      if pass_thresholds(command + ["--confirm={code}"], excesses, withdrawals) is some(shown) {
+      if pass_thresholds(command + confirming([code]), excesses, withdrawals) is some(shown) {
         expect_reports(lists, ["withdrawals-to-confirm.csv"])
         code = shown
       }
 
-      result = run_args(command + ["--confirm={code}"])
+      result = run_args(command + confirming([code]))
       expect result.exit_code == if model.is_clean(tonight, after) { 0 } else { 1 }
-      expect loaded() == after
+      expected.accept(after, tonight, command)
       expect_reports(lists, [])
 
       untouched = without_reports(saved_files())
       again = run_args(command)
       expect again.stdout.starts_with("no changes\n") and again.exit_code == result.exit_code
       expect without_reports(saved_files()) == untouched
-
-      stranded = model.stranded_after(before, after, tonight, allowed_by(command), stranded)
-      before = after
     }
   })
 }
@@ -484,8 +510,8 @@ test "skipping grades that no row has changes nothing" (nights: generated.Nights
   after_night(district, () => {
     expect run_command("in plain").exit_code == 0
     for drawn in nights {
-      write_night(drawn)
-      write_night(drawn, "plain")
+      input_of(drawn).write()
+      input_of(drawn).write("plain")
 
       // An accepted pupil may still have one of them.
       unused = Skips { picks: [true; 3] }.grades()
@@ -920,39 +946,27 @@ fn expect_waiting_list(school: Str, entries: [model.WaitingEntry]) {
 
 // Runs one export with --per-school until no school waits, and checks each run against the model.
 // The second run repeats the first, and each later one adds the code of a school that `order`
-// picks. `stranded` is the model's, and is carried from one night to the next.
-fn confirm_one_by_one(
-  edit stranded: List<Text>,
-  files: Map<Text, List<u8>>,
-  limits: [(Text, Text)],
-  order: [Pick],
-  skipped: List<Text> = [],
-) {
-  for table, bytes in files { write_file("in/{table}.csv", bytes) }
-  set_thresholds(limits.map(((id, limit)) => "{id},{limit}").join("\n"))
-  tonight = model.read(files, skipped)
-  var before = loaded()
-  whole = model.after_night(before, tonight)
-
-  var command: List<Text> = ["in", "data", "--per-school"] + skip_options(skipped)
-  if stops_for_header(command, files) { return }
-
+// picks.
+fn Expected.confirm_one_by_one(edit self, input: Input, order: [Pick]) {
   // Only the first run may find that a school has vanished.
-  command += pass_vanished(command, model.vanished(before, tonight, [], stranded))
+  var command = @begin_night(input, ["--per-school"], []) else return
+  tonight = model.read(input.files, input.skipped)
+  whole = model.after_night(@records, tonight)
 
   var confirmed = Map<Text, Set<Text>>()
   for round in 0..20 {
+    before = @records
     leaving = Map.of(model.withdrawals(before, whole), ((school, _, _)) => {
       (school, Set.of(model.own_records(before, school).keys().filter(name => not whole.has(name))))
     })
 
-    over = model.excesses(limits, before, whole).filter((id, _) => confirmed.get(id) != leaving[id])
+    over = model.excesses(input.limits, before, whole)
+      .filter((id, _) => confirmed.get(id) != leaving[id])
     split = model.set_aside(before, whole, over.keys())
 
     result = run_args(command)
-    after = loaded()
-    stranded = model.stranded_after(before, after, tonight, allowed_by(command), stranded)
-    expect after == split.written
+    after = split.written
+    @accept(after, tonight, command)
     expect over.keys().all(id => model.own_records(after, id) == model.own_records(before, id))
 
     (lists, waits) =
@@ -975,7 +989,6 @@ fn confirm_one_by_one(
     )
     expect lines[over.size + 1] == "waiting: {model.summary(after, whole)}"
 
-    before = after
     if round == 0 { continue }
     chosen = over.keys()[Int(order[round % order.size]) % over.size]
     confirmed[chosen] = leaving[chosen]
@@ -985,17 +998,25 @@ fn confirm_one_by_one(
   panic("the schools never stopped waiting")
 }
 
+// Starts from `rows`, and confirms each night's schools one by one.
+fn follow_model_by_school(rows: [Text], nights: [Input], order: [Pick]) {
+  after_night(rows, () => {
+    var expected = Expected { records: records_of(rows) }
+    for input in nights { expected.confirm_one_by_one(input, order) }
+  })
+}
+
+// Gives each of the three schools a threshold of `percent` or of nothing.
+fn limits_of(is_lenient: [Bool; 3], percent: Int) -> List<(Text, Text)> {
+  Pick.all.map(id => ("{Int(id)}", "{if is_lenient[Int(id)] { percent } else { 0 }}%"))
+}
+
 test "damaged nights go school by school as a plain model expects" (
   nights: generated.Nights,
   order: [Pick; 3],
 ) with scenarios {
   set_time_limit(120s)
-  after_night(district, () => {
-    var stranded = List<Text>()
-    for drawn in nights {
-      confirm_one_by_one(edit stranded, drawn.files(), drawn.thresholds(), order)
-    }
-  })
+  follow_model_by_school(district, nights.map(drawn => input_of(drawn)), order)
 }
 
 test "schools that share records go one by one as a plain model expects" (
@@ -1004,13 +1025,9 @@ test "schools that share records go one by one as a plain model expects" (
   order: [Pick; 3],
 ) with scenarios {
   set_time_limit(120s)
-  limits = Pick.all.map(id => ("{Int(id)}", "{if is_lenient[Int(id)] { 50 } else { 0 }}%"))
-  after_night(district, () => {
-    var stranded = List<Text>()
-    for layout in layouts {
-      confirm_one_by_one(edit stranded, generated.files(layout.rows()), limits, order)
-    }
-  })
+  limits = limits_of(is_lenient, 50)
+  inputs = layouts.map(layout => Input { files: generated.files(layout.rows()), limits })
+  follow_model_by_school(district, inputs, order)
 }
 
 test "damaged nights that skip grades go school by school as a plain model expects" (
@@ -1019,18 +1036,8 @@ test "damaged nights that skip grades go school by school as a plain model expec
   order: [Pick; 3],
 ) with scenarios {
   set_time_limit(120s)
-  after_night(district, () => {
-    var stranded = List<Text>()
-    for at, drawn in nights {
-      confirm_one_by_one(
-        edit stranded,
-        drawn.files(),
-        drawn.thresholds(),
-        order,
-        skips[at].grades(),
-      )
-    }
-  })
+  inputs = List.filled_by(nights.size, at => input_of(nights[at], skips[at].grades()))
+  follow_model_by_school(district, inputs, order)
 }
 
 test "schools that share left-out records go one by one as a plain model expects" (
@@ -1038,12 +1045,12 @@ test "schools that share left-out records go one by one as a plain model expects
   order: [Pick; 3],
 ) with scenarios {
   set_time_limit(120s)
-  after_night(district, () => {
-    var stranded = List<Text>()
-    for (layout, skips) in layouts {
-      confirm_one_by_one(edit stranded, generated.files(layout.rows()), [], order, skips.grades())
-    }
+  inputs = layouts.map(((layout, skips)) => Input {
+    files: generated.files(layout.rows()),
+    skipped: skips.grades(),
   })
+
+  follow_model_by_school(district, inputs, order)
 }
 
 // N2 is held for its pupil's sake, and moves with its class to a school that has no enrollments.
@@ -1069,14 +1076,9 @@ test "however classes move while records are held, no school vanishes on a repea
   order: [Pick; 3],
 ) with scenarios {
   set_time_limit(120s)
-  limits = Pick.all.map(id => ("{Int(id)}", "{if is_lenient[Int(id)] { 100 } else { 0 }}%"))
-  rows = generated.sparse_district
-  after_night(rows, () => {
-    var stranded = List<Text>()
-    for drawn in nights {
-      confirm_one_by_one(edit stranded, generated.files(rows, drawn.edits()), limits, order)
-    }
-  })
+  (rows, limits) = (generated.sparse_district, limits_of(is_lenient, 100))
+  inputs = nights.map(drawn => Input { files: generated.files(rows, drawn.edits()), limits })
+  follow_model_by_school(rows, inputs, order)
 }
 
 fn expect_vanished(result: CommandResult, school: Str) {
