@@ -63,6 +63,32 @@ pub const ash_and_birch: List<Text> = [
   "enrollments N3,CB,B2",
 ]
 
+pub const oak: List<Text> = [
+  "schools S1,Oak",
+  "classes C1,S1,Art",
+  "pupils P1,S1,Ann,Lee,3",
+  "pupils P2,S1,Bo,Ito,4",
+  "enrollments E1,C1,P1",
+  "enrollments E2,C1,P2",
+]
+
+pub const oak_counts = "file,rows\nschools.csv,1\nclasses.csv,1\npupils.csv,2\nenrollments.csv,2\n"
+
+pub const art_and_band: List<Text> = [
+  "schools A,Ash",
+  "schools B,Birch",
+  "classes C1,A,Art",
+  "classes C2,A,Band",
+  "pupils P1,A,Ann,Lee,3",
+  "pupils P2,A,Bo,Kim,3",
+  "enrollments N1,C1,P1",
+  "enrollments N2,C2,P2",
+]
+
+// N2 is held for its pupil's sake, and moves with its class to a school that has no enrollments.
+pub const band_moved: List<Text> =
+  edited(art_and_band, ["classes C2,B,Band", "pupils P2,A,Bo,,3", "enrollments N2"])
+
 // Each edit is a row to add or replace, or else a name to drop, such as "pupils A1".
 pub fn edited(rows: [Text], edits: [Text]) -> List<Text> {
   others = rows.filter(row => not edits.any(other => other.cut(',').0 == row.cut(',').0))
