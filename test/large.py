@@ -96,78 +96,106 @@ def records(tables):
     return {(f"{table}.csv", row[0]) for table, rows in tables.items() for row in rows}
 
 
-database = new_database()
-first, second = district(0), district(1)
+def first_night_adds_everything(database, first):
+    write_export(first)
+    run(0)
+    load(database, "000001", first)
+    assert run(0).stdout == "no changes\n"
 
-write_export(first)
-run(0)
-load(database, "000001", first)
-assert run(0).stdout == "no changes\n"
 
-# The enrollments end halfway, between two lines.
-write_export({**first, "enrollments": first["enrollments"][: SCHOOLS // 2 * 3000]})
-assert len(run(3).stdout.splitlines()) == SCHOOLS - SCHOOLS // 2
+def enrollments_end_halfway_between_two_lines(first):
+    write_export({**first, "enrollments": first["enrollments"][: SCHOOLS // 2 * 3000]})
+    assert len(run(3).stdout.splitlines()) == SCHOOLS - SCHOOLS // 2
 
-# Every school's row is broken, which holds back every row there is.
-write_export({**second, "schools": [(school, "") for school, _ in second["schools"]]})
-assert run(1).stdout.startswith("no changes\n")
-assert len(os.listdir("data/reports")) == SCHOOLS + 1
-assert report("district.csv") == []
-for school, held in records_by_school(first, second).items():
-    assert sorted(report(f"school-{school}.csv")) == sorted(held), school
 
-write_export(second)
-code = run(4).stderr.split()[-1]
-assert os.listdir("data/changes") == ["000001"]
-assert sorted(report("withdrawals-to-confirm.csv")) == sorted(records(first) - records(second))
-run(0, "--confirm", code)
-load(database, "000002", second)
+def broken_schools_hold_back_every_row(first, second):
+    write_export({**second, "schools": [(school, "") for school, _ in second["schools"]]})
+    assert run(1).stdout.startswith("no changes\n")
+    assert len(os.listdir("data/reports")) == SCHOOLS + 1
+    assert report("district.csv") == []
+    for school, held in records_by_school(first, second).items():
+        assert sorted(report(f"school-{school}.csv")) == sorted(held), school
 
-# Every other school waits through the next year's changes, and then they all confirm.
-third = district(2)
-waiting = sorted(f"S{s}" for s in range(0, SCHOOLS, 2))
-Path("data/thresholds.csv").write_text(
-    "school_id,threshold\n*,100%\n" + "".join(f"{school},5%\n" for school in waiting)
-)
-write_export(third)
-asked = run(5, "--per-school").stderr.splitlines()
-assert [line.split()[2] for line in asked] == [f"{school}:" for school in waiting]
 
-own = records_by_school(second, third)
-for school in waiting:
-    assert sorted(report(f"waiting-{school}.csv")) == sorted(own[school] - {("schools.csv", school)})
-held = {id for school in waiting for _, id in own[school]}
-load(database, "000003", {
-    table: [row for row in second[table] if row[0] in held]
-    + [row for row in third[table] if row[0] not in held]
-    for table in COLUMNS
-})
-run(0, "--per-school", *(f"--confirm={line.split()[-1]}" for line in asked))
-load(database, "000004", third)
+def new_year_needs_confirming(database, first, second):
+    write_export(second)
+    code = run(4).stderr.split()[-1]
+    assert os.listdir("data/changes") == ["000001"]
+    assert sorted(report("withdrawals-to-confirm.csv")) == sorted(records(first) - records(second))
+    run(0, "--confirm", code)
+    load(database, "000002", second)
 
-# Two of the five grades are left out, once that's confirmed.
-skips = ["--skip-grade", "1", "--skip-grade", "2"]
-pupils = [row for row in third["pupils"] if row[4] not in ("1", "2")]
-staying = {row[0] for row in pupils}
-enrollments = [row for row in third["enrollments"] if row[2] in staying]
-assert len(pupils) == SCHOOLS * 300
-run(0, *skips, "--confirm", run(4, *skips).stderr.split()[-1])
-load(database, "000005", {**third, "pupils": pupils, "enrollments": enrollments})
 
-# Every class moves to a new school while every enrollment is missing and held. That can be repeated.
-write_export({
-    "schools": third["schools"] + [("NEW", "Academy")],
-    "classes": [(id, "NEW", name) for id, _, name in third["classes"]],
-    "pupils": [(id, school, given, "", grade) for id, school, given, _, grade in pupils],
-    "enrollments": [],
-})
-emptied = [f"--allow-vanished={school}" for school, _ in third["schools"]]
-moved = f"changes/000006: 1 to add, {SCHOOLS * 100} to change, 0 to withdraw\n"
-assert run(1, *emptied).stdout.startswith(moved)
-assert run(1, *emptied).stdout.startswith("no changes\n")
+def every_other_school_waits_and_then_confirms(database, second, third):
+    waiting = sorted(f"S{s}" for s in range(0, SCHOOLS, 2))
+    Path("data/thresholds.csv").write_text(
+        "school_id,threshold\n*,100%\n" + "".join(f"{school},5%\n" for school in waiting)
+    )
+    write_export(third)
+    asked = run(5, "--per-school").stderr.splitlines()
+    assert [line.split()[2] for line in asked] == [f"{school}:" for school in waiting]
 
-# A second header is found below a file's worth of lines that each leave a cell open.
-Path("export/enrollments.csv").write_text(
-    "id,class_id,pupil_id\n" + 'E1,C1, "P1\n' * (SCHOOLS * 3000) + "pupil_id,id\n"
-)
-assert f"enrollments.csv: line {SCHOOLS * 3000 + 2} is a second header" in run(3).stderr
+    own = records_by_school(second, third)
+    for school in waiting:
+        changed = own[school] - {("schools.csv", school)}
+        assert sorted(report(f"waiting-{school}.csv")) == sorted(changed)
+    waiting_ids = {id for school in waiting for _, id in own[school]}
+    load(database, "000003", {
+        table: [row for row in second[table] if row[0] in waiting_ids]
+        + [row for row in third[table] if row[0] not in waiting_ids]
+        for table in COLUMNS
+    })
+    run(0, "--per-school", *(f"--confirm={line.split()[-1]}" for line in asked))
+    load(database, "000004", third)
+
+
+def two_grades_are_left_out_once_confirmed(database, third):
+    """Returns the tables that remain."""
+    skips = ["--skip-grade", "1", "--skip-grade", "2"]
+    pupils = [row for row in third["pupils"] if row[4] not in ("1", "2")]
+    staying = {row[0] for row in pupils}
+    enrollments = [row for row in third["enrollments"] if row[2] in staying]
+    assert len(pupils) == SCHOOLS * 300
+    run(0, *skips, "--confirm", run(4, *skips).stderr.split()[-1])
+    remaining = {**third, "pupils": pupils, "enrollments": enrollments}
+    load(database, "000005", remaining)
+    return remaining
+
+
+def stranding_every_enrollment_can_be_repeated(tables):
+    """Every class moves to a new school while every enrollment is missing and held."""
+    write_export({
+        "schools": tables["schools"] + [("NEW", "Academy")],
+        "classes": [(id, "NEW", name) for id, _, name in tables["classes"]],
+        "pupils": [(id, school, given, "", grade) for id, school, given, _, grade in tables["pupils"]],
+        "enrollments": [],
+    })
+    emptied = [f"--allow-vanished={school}" for school, _ in tables["schools"]]
+    moved = f"changes/000006: 1 to add, {SCHOOLS * 100} to change, 0 to withdraw\n"
+    assert run(1, *emptied).stdout.startswith(moved)
+    assert run(1, *emptied).stdout.startswith("no changes\n")
+
+
+def second_header_is_found_below_a_file_of_open_quotes():
+    Path("export/enrollments.csv").write_text(
+        "id,class_id,pupil_id\n" + 'E1,C1, "P1\n' * (SCHOOLS * 3000) + "pupil_id,id\n"
+    )
+    assert f"enrollments.csv: line {SCHOOLS * 3000 + 2} is a second header" in run(3).stderr
+
+
+def main():
+    """Each scene starts from the folders and the database that the one before it left."""
+    database = new_database()
+    first, second, third = district(0), district(1), district(2)
+    first_night_adds_everything(database, first)
+    enrollments_end_halfway_between_two_lines(first)
+    broken_schools_hold_back_every_row(first, second)
+    new_year_needs_confirming(database, first, second)
+    every_other_school_waits_and_then_confirms(database, second, third)
+    remaining = two_grades_are_left_out_once_confirmed(database, third)
+    stranding_every_enrollment_can_be_repeated(remaining)
+    second_header_is_found_below_a_file_of_open_quotes()
+
+
+if __name__ == "__main__":
+    main()
