@@ -27,6 +27,7 @@
 ### Reading
 - Headers match in any case and order. Cells are trimmed, blank lines are skipped, and ids are
   compared exactly. A byte-order mark at the start of any line is dropped.
+- Exports carry no date, so an old one is taken as tonight's, subject to the thresholds.
 - Rows that repeat each other exactly count as one record. For `--counts`, every line below the header
   counts unless it's blank, even if it's such a repeat, is unreadable or is inside a quoted cell.
 - The spaces before an opening quote may be any that a cell is trimmed of, such as tabs. Whether a row
@@ -78,10 +79,3 @@
   also refuses a symbolic link that leads out of EXPORT or DATA.
 - A second run on the same folder waits for the first.
 - A batch that was accepted just before a crash appears in changes/ when the next run starts.
-
-### What passes for an ordinary night
-- A held row with a new id doesn't hold back its table's withdrawals. So a row whose id is garbled or
-  shifted into another column is a withdrawal.
-- Without `--counts`, a cut between two lines passes for withdrawals, if it leaves each school a row and
-  is within the thresholds.
-- Exports carry no date, so an old one is taken as tonight's, subject to the thresholds.

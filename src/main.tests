@@ -1,5 +1,4 @@
-// Runs the real main on a simulated machine. nights/ has such tests for each rule, in a file of its
-// own.
+// Runs the real main on a simulated machine. nights/ has a file of such tests for each rule.
 import server/scenarios { run_command, write_file }
 import ./samples { art_and_band, band_moved, edited, file_of }
 import ./nights/machine {

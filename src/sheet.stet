@@ -81,8 +81,7 @@ pub fn Sheet.line(self, at: Size) -> Line? {
 
   if at <= @header_at or @lines[at].trim().is_empty() { return none }
 
-  // A second header counts even if it seems to be inside a quoted cell, as the quotes may be
-  // strays.
+  // Quotes may be strays, so a second header counts even inside a quoted cell.
   line = split_line(@lines[at])
   match @header.classify(line, @lines[at]) {
     :second_header => fail Damage.second_header(at + 1)
